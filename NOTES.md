@@ -1,0 +1,14 @@
+# Notes
+
+## Open questions
+- SPEC.md doesn't say how a receiver learns a report's rate, or where it starts and ends. This
+  package leaves both to the radio link: the caller passes the rate and exactly one report's bits.
+
+## What must always hold
+1. Without noise, every report comes back exactly, at every rate.
+2. The decoder's byte metrics never overflow, however long or noisy a report is.
+3. The path that the decoder chooses scores as well as a plain decoder's with wide integers.
+4. A report whose checksum fails is refused, and silence is never taken for a report.
+5. A bit that wasn't sent counts for nothing, and a doubtful bit counts for less than a sure one.
+6. A decoder reuses its buffers, and nothing that it decoded before changes its next answer.
+7. A few million bits are decoded in seconds at most.

@@ -1,0 +1,3 @@
+// Error correction for reports from probes buried in ice.
+
+pub module
