@@ -2,6 +2,7 @@
 // standard's notation, and call none of the package's code.
 
 import ./rates { Rate }
+import ./soft { Confidence }
 
 // The x and y symbols for a step's bit and the state before it, which has the newest bit highest.
 fn symbols(bit: Int, state: Int) -> [Bool; 2] {
@@ -42,4 +43,49 @@ pub fn encode(rate: Rate, frame: [u8]) -> List<Bool> {
   }
 
   out
+}
+
+// A path pays the receiver's confidence in each symbol that it contradicts.
+fn penalty(symbol: Bool, confidence: Confidence) -> Int {
+  is_contradicted = if symbol { confidence < 0 } else { confidence > 0 }
+  if is_contradicted { Int(confidence).abs() } else { 0 }
+}
+
+pub fn score(sent: [Bool], received: [Confidence]) -> Int {
+  require sent.size == received.size
+
+  var total = 0
+  for index, symbol in sent { total += penalty(symbol, received[index]) }
+  total
+}
+
+// The best score of any path from state 0 to state 0, by a Viterbi search with wide integers.
+pub fn best_score(received: [Confidence]) -> Int {
+  unreachable = 1 << 60
+  var scores = [unreachable; 64]
+  scores[0] = 0
+  for step in 0..received.size / 2 {
+    var next = [unreachable; 64]
+    for state in 0..64 {
+      for bit in 0..2 {
+        [x, y] = symbols(bit, state)
+        total = scores[state] + penalty(x, received[2 * step]) + penalty(y, received[2 * step + 1])
+        next[32 * bit + state / 2] = min(next[32 * bit + state / 2], total)
+      }
+    }
+
+    scores = next
+  }
+
+  scores[0]
+}
+
+// What a receiver hears without noise.
+pub fn heard(sent: [Bool], strength: Confidence = 15) -> List<Confidence> {
+  var received = List<Confidence>()
+  for bit in sent {
+    received.push(if bit { strength } else { -strength })
+  }
+
+  received
 }
