@@ -89,3 +89,18 @@ pub fn heard(sent: [Bool], strength: Confidence = 15) -> List<Confidence> {
 
   received
 }
+
+// All the symbols of a frame of this many bytes, with zero for those that weren't sent.
+pub fn restore(rate: Rate, received: [Confidence], frame_size: Size) -> List<Confidence> {
+  var symbols = List<Confidence>(), used = 0
+  for position in 0..16 * frame_size + 12 {
+    if is_sent(rate, position) {
+      symbols.push(received[used])
+      used += 1
+    } else {
+      symbols.push(0)
+    }
+  }
+
+  symbols
+}
