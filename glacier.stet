@@ -1,3 +1,98 @@
-// Error correction for reports from probes buried in ice.
+// Error correction for reports from probes buried in ice: a punctured convolutional code with a
+// checksum, and its soft-decision Viterbi decoder.
 
 pub module
+
+import ./codec/bits
+import ./codec/code
+import ./codec/depuncture
+import ./codec/encoder
+import ./codec/frames
+import ./codec/rates
+import ./codec/soft
+import ./codec/viterbi
+
+// How many of the sent bits carry data: :one_half, :two_thirds, :three_quarters, :five_sixths or
+// :seven_eighths. A higher rate saves battery, and needs a better link.
+pub type Rate = rates.Rate
+
+// The number of steps after which a rate's puncturing pattern repeats.
+pub type Period = rates.Period
+
+// Bits to transmit. It has `size`, `is_one(index)`, and the bits packed in `bytes`, highest first.
+pub type Bits = bits.Bits
+
+// What a receiver believes about one bit, from -15 (surely 0) through 0 (unknown) to 15 (surely 1).
+pub type Confidence = soft.Confidence
+
+pub type Refusal =
+  | wrong_length  // No report takes this many bits at this rate.
+  | bad_checksum  // The noise was too much for the code.
+
+pub Refusal is Shown {
+  fn text(self) -> Text {
+    match self {
+      :wrong_length => "no report takes that many bits at that rate"
+      :bad_checksum => "the report failed its checksum"
+    }
+  }
+}
+
+// The number of bits that it takes to send a report of this many bytes.
+pub fn bit_count(rate: Rate, size: Size) -> Int {
+  rates.sent_count(rate, size + frames.checksum_size)
+}
+
+// The size of the report that takes this many bits, if there is one.
+pub fn report_size(rate: Rate, bits_sent: Size) -> Size? {
+  claim if result is some(size) { bit_count(rate, size) == bits_sent }
+  claim every size: Size {
+    if bit_count(rate, size) == bits_sent { result == size }
+  }
+
+  frame_size = try rates.frame_size(rate, bits_sent)
+  Size.of(frame_size - frames.checksum_size)
+}
+
+// Returns the bits to transmit for a report, which may be of any size.
+pub fn encode(rate: Rate, report: [u8]) -> Bits {
+  claim result.size == bit_count(rate, report.size)
+
+  encoder.encode(rate, frames.seal(report))
+}
+
+// Holds the buffers for decoding, which take 81 bytes for each byte of the longest report so far.
+// Keep one and reuse it, and it only allocates when a report is longer than any before.
+pub type Decoder { symbols: List<Confidence>, decisions: List<u64>, frame: List<u8> }
+
+pub fn Decoder.new() -> Decoder { Decoder { symbols: [], decisions: [], frame: [] } }
+
+// Recovers a report from the receiver's confidence in each bit that was sent for it. The result
+// borrows the decoder's buffer.
+pub fn Decoder.decode(edit self, rate: Rate, received: [Confidence]) -> edit [u8] fails Refusal {
+  size = @recover(rate, received)
+  @frame[..size]
+}
+
+// Leaves the report at the front of `frame`, and returns its size.
+fn Decoder.recover(edit self, rate: Rate, received: [Confidence]) -> Size fails Refusal {
+  claim if succeeds { frames.is_intact(@frame[..result + frames.checksum_size]) }
+  claim if succeeds { result == report_size(rate, received.size) }
+  claim (fails :wrong_length) == (report_size(rate, received.size) is none)
+
+  size = report_size(rate, received.size) else fail :wrong_length
+  frame_size = size + frames.checksum_size
+  symbol_count = 2 * code.step_count(frame_size)
+  @symbols.grow_to(symbol_count, 0)
+  @decisions.grow_to(8 * frame_size, 0)
+  @frame.grow_to(frame_size, 0)
+
+  depuncture.restore(rate, received, edit @symbols[..symbol_count])
+  _ = viterbi.decode(
+    @symbols[..symbol_count],
+    edit @decisions[..8 * frame_size],
+    edit @frame[..frame_size],
+  )
+  if not frames.is_intact(@frame[..frame_size]) { fail :bad_checksum }
+  size
+}

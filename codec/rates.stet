@@ -23,7 +23,7 @@ pub fn is_sent(rate: Rate, position: Int) -> Bool {
 }
 
 // The number of bits that are sent for a frame of this many bytes.
-pub fn sent_count(rate: Rate, frame_size: Size) -> Int {
+pub fn sent_count(rate: Rate, frame_size: Int) -> Int {
   // Each step sends one symbol, and the first of each period sends both.
   steps = code.step_count(frame_size)
   steps + steps.ceil_div(rate.period)

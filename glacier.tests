@@ -1,0 +1,121 @@
+import random
+import ./codec/plain
+
+fn heard(sent: Bits, strength: Confidence = 15) -> List<Confidence> {
+  plain.heard(List.filled_by(sent.size, index => sent.is_one(index)), strength)
+}
+
+fn outcome(edit decoder: Decoder, rate: Rate, received: [Confidence]) -> List<u8>? {
+  report = decoder.decode(rate, received) catch _ { return none }
+  copy report
+}
+
+test "without noise, a report comes back exactly" (rate: Rate, report: List<u8>) {
+  var decoder = Decoder.new()
+  expect decoder.decode(rate, heard(encode(rate, report))) == report
+}
+
+test "every short length comes back at every rate, however faint or uneven the signal" {
+  rate = each(Rate.all)
+  var rng = random.new(1), decoder = Decoder.new()
+  for size in 0..60 {
+    for report in [rng.bytes(size), List.filled(size, u8(0)), List.filled(size, u8(0xff))] {
+      var received = heard(encode(rate, report), 1)
+      expect decoder.decode(rate, received) == report
+      for edit confidence in received { confidence *= i8(1 + rng.below(15)) }
+      expect decoder.decode(rate, received) == report
+    }
+  }
+}
+
+// Two frames differ in at least this many sent bits.
+table free_distance(rate: Rate) -> Int {
+  :one_half       => 10
+  :two_thirds     => 6
+  :three_quarters => 5
+  :five_sixths    => 4
+  :seven_eighths  => 3
+}
+
+test "errors and erasures within the code's distance are corrected" (rate: Rate, seed: u32) {
+  var rng = random.new(seed), decoder = Decoder.new()
+  report = rng.bytes(rng.below(6))
+  var received = heard(encode(rate, report))
+
+  // They're close together, which is the hardest case. An error uses up twice what an erasure does.
+  start = rng.below(received.size - 16 + 1)
+  var room = free_distance(rate) - 1
+  for index in rng.sample(List.filled_by(16, offset => start + offset), room) {
+    if room >= 2 and rng.chance(0.5) {
+      received[index] = -received[index]
+      room -= 2
+    } else if room >= 1 {
+      received[index] = 0
+      room -= 1
+    }
+  }
+
+  expect decoder.decode(rate, received) == report
+}
+
+test "a well encoded frame with the wrong checksum is refused" (
+  rate: Rate,
+  report: List<u8>,
+  place: u16,
+) {
+  var frame = frames.seal(report), decoder = Decoder.new()
+  frame[place % frame.size] ^= 1
+  expect decoder.decode(rate, heard(encoder.encode(rate, frame))) fails :bad_checksum
+}
+
+test "pure noise is refused" (rate: Rate, size: u8, seed: u32) {
+  var rng = random.new(seed), decoder = Decoder.new(), received = List<Confidence>()
+  for _ in 0..bit_count(rate, size) { received.push(i8(rng.below(31) - 15)) }
+  expect decoder.decode(rate, received) fails :bad_checksum
+}
+
+test "silence or a stuck receiver is never taken for a report" {
+  rate = each(Rate.all)
+  var decoder = Decoder.new()
+  for size in 0..40 {
+    for level in [0, -1, 1, -15, 15] {
+      received = List<Confidence>.filled(bit_count(rate, size), i8(level))
+      expect decoder.decode(rate, received) fails :bad_checksum
+    }
+  }
+}
+
+test "a length that no report has is refused" {
+  rate = each(Rate.all)
+  var decoder = Decoder.new()
+  lengths = List.filled_by(30, size => bit_count(rate, size))
+  for length in 0..300 {
+    if not lengths.has(length) {
+      expect decoder.decode(rate, List<Confidence>.filled(length, -15)) fails :wrong_length
+    }
+  }
+}
+
+test "earlier reports don't change a decoder's answer" (reports: List<(Rate, u8)>, seed: u32) {
+  var rng = random.new(seed), reused = Decoder.new()
+  for (rate, size) in reports {
+    var received = heard(encode(rate, rng.bytes(size % 32))), fresh = Decoder.new()
+    for edit confidence in received {
+      if rng.chance(0.02) { confidence = -confidence }
+    }
+
+    expect outcome(edit reused, rate, received) == outcome(edit fresh, rate, received)
+  }
+}
+
+test "the buffers stay at the size of the longest report" {
+  var decoder = Decoder.new()
+  for size in [10, 96, 0, 96, 50] {
+    _ = decoder.decode(:two_thirds, heard(encode(:two_thirds, List.filled(size, u8(7)))))
+  }
+
+  expect decoder.frame.size == 100 and decoder.symbols.size == 1612
+
+  // That's one bit for each of 64 states in each step.
+  expect decoder.decisions.size == 800
+}
