@@ -25,6 +25,13 @@ pub type Bits = bits.Bits
 // What a receiver believes about one bit, from -15 (surely 0) through 0 (unknown) to 15 (surely 1).
 pub type Confidence = soft.Confidence
 
+// Converts a receiver's log-likelihood ratio, ln(P(1) / P(0)), to a confidence, in steps of a half.
+// Odds of over about 1,800 to 1 all count as sure, and NaN counts as unknown.
+pub fn confidence(log_odds: F64) -> Confidence {
+  if log_odds.is_nan() { return 0 }
+  i8((2.0 * log_odds).round().to_int_clamped(-soft.max_confidence, soft.max_confidence))
+}
+
 pub type Refusal =
   | wrong_length  // No report takes this many bits at this rate.
   | bad_checksum  // The noise was too much for the code.

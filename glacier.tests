@@ -10,6 +10,18 @@ fn outcome(edit decoder: Decoder, rate: Rate, received: [Confidence]) -> List<u8
   copy report
 }
 
+test confidence {
+  0.0             => 0
+  0.2             => 0
+  0.3             => 1
+  -0.3            => -1
+  3.0             => 6
+  -7.5            => -15
+  1e300           => 15
+  -F64.infinity() => -15
+  0.0 / 0.0       => 0
+}
+
 test "without noise, a report comes back exactly" (rate: Rate, report: List<u8>) {
   var decoder = Decoder.new()
   expect decoder.decode(rate, heard(encode(rate, report))) == report
