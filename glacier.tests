@@ -22,6 +22,17 @@ test confidence {
   0.0 / 0.0       => 0
 }
 
+test rate_for {
+  -20.0          => :one_half
+  2.9            => :one_half
+  3.0            => :two_thirds
+  4.0            => :three_quarters
+  5.0            => :five_sixths
+  6.0            => :seven_eighths
+  F64.infinity() => :seven_eighths
+  0.0 / 0.0      => :one_half
+}
+
 test "without noise, a report comes back exactly" (rate: Rate, report: List<u8>) {
   var decoder = Decoder.new()
   expect decoder.decode(rate, heard(encode(rate, report))) == report

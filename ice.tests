@@ -86,3 +86,16 @@ test "confidence recovers reports that hard decisions lose" {
 
   expect soft_losses < 30 and hard_losses > 100
 }
+
+test "each rate gets reports through on the worst link that it's chosen for" {
+  snr_db = each(1.0, 3.0, 4.0, 5.0, 6.0)
+  rate = glacier.rate_for(snr_db)
+  var channel = Channel.new(steady(snr_db), 1), decoder = Decoder.new()
+  var rng = random.new(2), received = List<Confidence>(), losses = 0
+  for _ in 0..500 {
+    channel.transmit(glacier.encode(rate, rng.bytes(64)), edit received)
+    _ = decoder.decode(rate, received) catch _ { losses += 1 }
+  }
+
+  expect losses <= 3
+}
