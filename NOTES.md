@@ -12,3 +12,11 @@
 5. A bit that wasn't sent counts for nothing, and a doubtful bit counts for less than a sure one.
 6. A decoder reuses its buffers, and nothing that it decoded before changes its next answer.
 7. A few million bits are decoded in seconds at most.
+
+## Other rules
+- An empty report is allowed, and costs the bits of its checksum and tail.
+- If several paths tie for the best score, the decoder takes one of them, and always the same one.
+  It doesn't try the others against the checksum.
+- Bits aren't interleaved, since ice moves too slowly for a fade to be much shorter than a report. A
+  deep fade inside a report loses it.
+- `rate_for` gives `:one_half` for a link that's too weak for any rate, or whose ratio is NaN.

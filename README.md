@@ -1,2 +1,86 @@
 # glacier
-Error correction for reports from probes buried in ice. SPEC.md says what it is to do.
+Error correction for faint reports from probes buried in ice. It adds a checksum to a report, encodes
+it with a punctured convolutional code, and recovers it with a soft-decision Viterbi decoder. The
+module `ice` simulates a link that fades as the probe drifts.
+
+## Using it
+Add the package to your project with `stet add PATH_TO_THIS_FOLDER probes/glacier`.
+
+```stet
+import probes/glacier { Confidence, Decoder }
+import probes/glacier/ice { Channel, Site }
+
+fn main() {
+  var channel = Channel.new(Site { snr_db: 1.0 }, 7)  // 7 seeds the noise.
+  var decoder = Decoder.new(), received = List<Confidence>()  // Keep both for the next report.
+
+  rate = glacier.rate_for(channel.snr_db())
+  channel.transmit(glacier.encode(rate, "pressure=612kPa"), edit received)
+
+  report = decoder.decode(rate, received) catch refusal {
+    Console.print("Lost: {refusal}")
+    return
+  }
+
+  Console.print("{report.utf8_lossy()} at {rate.name}")  // pressure=612kPa at three_quarters
+}
+```
+
+| Call | What it does |
+|-|-|
+| `encode(rate, report)` | Returns the `Bits` to send for a report of any size. Send `size` of them, and not the last byte's padding. |
+| `decoder.decode(rate, received)` | Takes one `Confidence` for each bit that was sent. It returns the report, or fails with `:bad_checksum` or `:wrong_length`. The report is in the decoder's buffer, so copy it to keep it. |
+| `confidence(log_odds)` | Converts a real receiver's ln(P(1) / P(0)) to a `Confidence`, which runs from -15 (surely 0) through 0 (unknown) to 15 (surely 1). |
+| `rate_for(snr_db)` | Picks the rate that sends the fewest bits on such a link. The receiver has to be told which it was. |
+| `bit_count(rate, size)`, `report_size(rate, bits)` | Convert between a report's bytes and the bits sent for it. |
+
+There are three programs in examples/. Build and run one like this:
+
+    stet build examples/season.stet -o tmp/season && tmp/season
+
+season.stet follows a drifting probe for 120 days, speed.stet times the codec, and losses.stet
+measures how many reports each rate loses.
+
+## The code
+A frame is the report, its CRC-32 (started from 0x49434521, and sent lowest byte first) and six zero
+bits. Each byte goes in highest bit first. The code has constraint length 7 and the polynomials 171
+(x) and 133 (y) in octal, with DVB-S's puncturing patterns. A step's x is sent before its y.
+
+| Rate | x sent | y sent | Es/N0 that loses about 0.1% of 64-byte reports |
+|-|-|-|-|
+| `:one_half` | 1 | 1 | 1 dB |
+| `:two_thirds` | 10 | 11 | 3 dB |
+| `:three_quarters` | 101 | 110 | 4 dB |
+| `:five_sixths` | 10101 | 11010 | 5 dB |
+| `:seven_eighths` | 1000101 | 1111010 | 5.5 dB |
+
+The decoder keeps 64 one-byte metrics in vector registers, and renormalises them every eight steps.
+It stores 64 bits a step, and traces back over the whole frame, so its buffers use 81 bytes for each
+byte of the longest frame. On one core with AVX2, an optimized build decodes four million bits in
+about 30 ms, and encodes them in about 10 ms.
+
+## What's proved, checked and tested
+**Proved**
+- `encode` gives exactly `bit_count` bits. `report_size` undoes `bit_count`, and `decode` says
+  `:wrong_length` just when no report takes that many bits.
+- A frame starts with its report, and passes the checksum test when it's undamaged.
+- Every pattern sends at least one symbol in each step, and either symbol reveals the step's bit.
+- The cost of a symbol is the receiver's confidence against it, and is zero if it's unknown. That the
+  search adds up those costs rightly is only tested.
+- Restoring the punctured symbols, the search and the traceback never allocate.
+
+**Checked on every call**
+- A report is returned only if its checksum is right. Random damage passes about once in 2^32 times,
+  and a checksum is no defence against forgery.
+- No byte metric overflows. codec/viterbi.stet explains why no sum can be over 240, and the decoder
+  would panic sooner than return an answer if one could have wrapped.
+
+**Only tested**
+- Without noise, every report comes back exactly at every rate, even at the lowest confidence.
+- The chosen path scores as well as that of a plain decoder with wide integers (codec/plain.tests),
+  and on one-byte frames, as well as the best of all 256.
+- The encoder and the puncturing agree with plain versions, the rates have their published free
+  distances, and errors within those distances are corrected.
+- Silence, a stuck receiver and pure noise are refused.
+- A decoder's buffers only grow for a longer report, and earlier reports don't change its answers.
+- The ice model, the choice of rate, and the speed on four million bits.
