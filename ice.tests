@@ -1,4 +1,6 @@
+import random
 import ./glacier { Decoder, Rate }
+import ./link/plain { Link }
 
 fn steady(snr_db: F64) -> Site { Site { snr_db, echo: 0.0, drift_m_per_bit: 0.0 } }
 
@@ -98,4 +100,77 @@ test "each rate gets reports through on the worst link that it's chosen for" {
   }
 
   expect losses <= 3
+}
+
+// Sends messages of these many bits over a channel and over the plain link, with a drift after
+// each.
+fn expect_plain_answers(site: Site, seed: Int, sizes: [Size], metres: NonNegative) {
+  var channel = Channel.new(site, seed), link = Link.new(site, seed)
+  var rng = random.stream(seed, 1), received = List<Confidence>()
+  for size in sizes {
+    sent = Bits { bytes: rng.bytes(size.ceil_div(8)), size }
+    channel.transmit(sent, edit received)
+    expect received == link.transmit(sent)
+    expect channel.drifted_m == link.drifted_m
+    channel.drift(metres)
+    link.drifted_m += metres
+  }
+}
+
+fn any_site(edit rng: random.Rng) -> Site {
+  Site {
+    snr_db: 40.0 * rng.float() - 15.0,
+    depth_m: F64(10.0).pow(3.0 * rng.float()),
+    absorption_db_per_m: 0.2 * rng.float(),
+    echo: min(1.2 * rng.float(), 1.0),
+    fade_spacing_m: 0.1 + 20.0 * rng.float(),
+    drift_m_per_bit: F64(10.0).pow(-2.0 - 7.0 * rng.float()),
+  }
+}
+
+test "a channel hears just what the plain link does" (seed: Int, sizes: List<u16>) {
+  var rng = random.new(seed)
+  expect_plain_answers(any_site(edit rng), seed, sizes.map(size => size % 1500), rng.float())
+}
+
+test "a long transmission, in which some estimates are in doubt, is heard as by the plain link" {
+  expect_plain_answers(Site { snr_db: -2.0, drift_m_per_bit: 0.000_01 }, 3, [1_000_003], 0.0)
+}
+
+test "an outlandish site is heard as by the plain link" {
+  site = each(
+    Site { snr_db: -1e300 },
+    Site { snr_db: 100.0, echo: 1.0, fade_spacing_m: 128.0, drift_m_per_bit: 1.0 },
+    Site { snr_db: 400.0, echo: 1.0, fade_spacing_m: 128.0, drift_m_per_bit: 1.0 },
+    Site { snr_db: 1e300 },
+    Site { snr_db: 0.0, depth_m: 1e-200, drift_m_per_bit: 1e-203 },
+    Site { snr_db: 0.0, depth_m: 1e200 },
+    Site { snr_db: 0.0, depth_m: 1e9, absorption_db_per_m: 1e7, drift_m_per_bit: 0.01 },
+    Site { snr_db: 0.0, absorption_db_per_m: 0.0, drift_m_per_bit: 1e200 },
+    Site { snr_db: 0.0, fade_spacing_m: 1e-20 },
+    Site { snr_db: 0.0, fade_spacing_m: 1e-300, drift_m_per_bit: 1e10 },
+  )
+  expect_plain_answers(site, 1, [0, 1, 63, 64, 65, 700, 2000], 0.0)
+}
+
+test "the estimated amplitude is as close as the receiver needs, wherever it's used" (seed: u32) {
+  var rng = random.new(seed)
+  for _ in 0..100 {
+    depth_m = F64(10.0).pow(18.0 * rng.float() - 9.0)
+    site = Site {
+      ..any_site(edit rng),
+      snr_db: 100.0 * rng.float(),
+      depth_m,
+      absorption_db_per_m: F64(10.0).pow(12.0 * rng.float() - 6.0) / depth_m,
+      fade_spacing_m: depth_m * F64(10.0).pow(-9.0 * rng.float()),
+    }
+
+    // Half of the places are at the bottom of a fade.
+    turns = F64(10.0).pow(6.0 * rng.float())
+    drifted_m = site.fade_spacing_m * if rng.chance(0.5) { turns } else { turns.floor() + 0.5 }
+    if can_estimate(site, drifted_m) {
+      exact = amplitude_at(site, drifted_m)
+      expect is_near(estimated_amplitude_at(site, drifted_m), exact, 1e-8 * exact + 1e-9)
+    }
+  }
 }
