@@ -4,12 +4,11 @@
 pub module
 
 import ./codec/bits
-import ./codec/code
-import ./codec/depuncture
 import ./codec/encoder
 import ./codec/frames
 import ./codec/rates
 import ./codec/soft
+import ./codec/trellis
 import ./codec/viterbi
 
 // How many of the sent bits carry data: :one_half, :two_thirds, :three_quarters, :five_sixths or
@@ -79,11 +78,12 @@ pub fn encode(rate: Rate, report: [u8]) -> Bits {
   encoder.encode(rate, frames.seal(report))
 }
 
-// Holds the buffers for decoding, which take 81 bytes for each byte of the longest report so far.
-// Keep one and reuse it, and it only allocates when a report is longer than any before.
-pub type Decoder { symbols: List<Confidence>, decisions: List<u64>, frame: List<u8> }
+// Holds the buffers for decoding. They reserve 65 bytes for each byte of the longest report so far,
+// but normally use just one, and about 20 KB besides. Keep one and reuse it, and it only allocates
+// when a report is longer than any before.
+pub type Decoder { choices: List<trellis.Row>, frame: List<u8> }
 
-pub fn Decoder.new() -> Decoder { Decoder { symbols: [], decisions: [], frame: [] } }
+pub fn Decoder.new() -> Decoder { Decoder { choices: [], frame: [] } }
 
 // Recovers a report from the receiver's confidence in each bit that was sent for it. The result
 // borrows the decoder's buffer.
@@ -100,17 +100,12 @@ fn Decoder.recover(edit self, rate: Rate, received: [Confidence]) -> Size fails 
 
   size = report_size(rate, received.size) else fail :wrong_length
   frame_size = size + frames.checksum_size
-  symbol_count = 2 * code.step_count(frame_size)
-  @symbols.grow_to(symbol_count, 0)
-  @decisions.grow_to(8 * frame_size, 0)
   @frame.grow_to(frame_size, 0)
 
-  depuncture.restore(rate, received, edit @symbols[..symbol_count])
-  _ = viterbi.decode(
-    @symbols[..symbol_count],
-    edit @decisions[..8 * frame_size],
-    edit @frame[..frame_size],
-  )
+  // There's room for the worst case, in which no two paths meet. The search seldom touches more
+  // than the first 20 KB, and the rest takes no real memory until it does.
+  @choices.reserve_exact(max(frame_size - @choices.size, 0))
+  _ = viterbi.decode(rate, received, edit @choices, edit @frame[..frame_size])
   if not frames.is_intact(@frame[..frame_size]) { fail :bad_checksum }
   size
 }

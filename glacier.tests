@@ -1,8 +1,15 @@
 import random
+import sim
 import ./codec/plain
 
 fn heard(sent: Bits, strength: Confidence = 15) -> List<Confidence> {
   plain.heard(List.filled_by(sent.size, index => sent.is_one(index)), strength)
+}
+
+fn with_an_error(sent: Bits) -> List<Confidence> {
+  var received = heard(sent)
+  received[20] = -received[20]
+  received
 }
 
 fn outcome(edit decoder: Decoder, rate: Rate, received: [Confidence]) -> List<u8>? {
@@ -134,11 +141,16 @@ test "earlier reports don't change a decoder's answer" (reports: List<(Rate, u8)
 test "the buffers stay at the size of the longest report" {
   var decoder = Decoder.new()
   for size in [10, 96, 0, 96, 50] {
-    _ = decoder.decode(:two_thirds, heard(encode(:two_thirds, List.filled(size, u8(7)))))
+    _ = decoder.decode(:two_thirds, with_an_error(encode(:two_thirds, List.filled(size, u8(7)))))
   }
 
-  expect decoder.frame.size == 100 and decoder.symbols.size == 1612
+  // A row has one bit for each of 64 states in each of eight steps.
+  expect decoder.frame.size == 100 and decoder.choices.size == 100
+}
 
-  // That's one bit for each of 64 states in each step.
-  expect decoder.decisions.size == 800
+test "a decoder only allocates for a report that's longer than any before" {
+  var decoder = Decoder.new(), rng = random.new(1)
+  _ = decoder.decode(:one_half, heard(encode(:one_half, rng.bytes(1000))))
+  damaged = with_an_error(encode(:seven_eighths, rng.bytes(1000)))
+  expect sim.bytes_allocated(() => { _ = decoder.decode(:seven_eighths, damaged) }) == 0
 }

@@ -80,6 +80,36 @@ pub fn best_score(received: [Confidence]) -> Int {
   scores[0]
 }
 
+// The frame on that best path. Where two ways into a state tie, it takes the one whose oldest bit
+// is 1.
+pub fn best_frame(received: [Confidence]) -> List<u8> {
+  unreachable = 1 << 60
+  var scores = [unreachable; 64], came_from = List<[u8; 64]>()
+  scores[0] = 0
+  for step in 0..received.size / 2 {
+    var next = [2 * unreachable; 64], sources = [u8(0); 64]
+    for state in 0..64 {
+      for bit in 0..2 {
+        [x, y] = symbols(bit, state)
+        total = scores[state] + penalty(x, received[2 * step]) + penalty(y, received[2 * step + 1])
+        to = 32 * bit + state / 2
+        if total <= next[to] { (next[to], sources[to]) = (total, u8(state)) }
+      }
+    }
+
+    scores = next
+    came_from.push(sources)
+  }
+
+  var frame = List.filled((came_from.size - 6) / 8, u8(0)), state: u8 = 0
+  for step, sources in reverse came_from {
+    if step < 8 * frame.size { frame[step / 8] |= (state / 32) << (7 - step % 8) }
+    state = sources[state]
+  }
+
+  frame
+}
+
 // What a receiver hears without noise.
 pub fn heard(sent: [Bool], strength: Confidence = 15) -> List<Confidence> {
   var received = List<Confidence>()

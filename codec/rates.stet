@@ -15,18 +15,20 @@ pub table Rate   | period: Period | pattern: u16 {
 pub type Period = Int where 1 <= it <= 7
 
 // Says whether a symbol is sent, given its position among all of a frame's symbols: x0, y0, x1, y1…
-pub fn is_sent(rate: Rate, position: Int) -> Bool {
+pub inline fn is_sent(rate: Rate, position: Int) -> Bool {
   require position >= 0
 
   length = 2 * rate.period
   (rate.pattern >> (length - 1 - position % length)) & 1 == 1
 }
 
+// The number of bits that are sent before this step. Each step sends one symbol, and the first of
+// each period sends both.
+pub inline fn sent_before(rate: Rate, step: Int) -> Int { step + step.ceil_div(rate.period) }
+
 // The number of bits that are sent for a frame of this many bytes.
 pub fn sent_count(rate: Rate, frame_size: Int) -> Int {
-  // Each step sends one symbol, and the first of each period sends both.
-  steps = code.step_count(frame_size)
-  steps + steps.ceil_div(rate.period)
+  sent_before(rate, code.step_count(frame_size))
 }
 
 // The size of the frame for which this many bits are sent, if there is one.

@@ -1,28 +1,41 @@
 import random
 import ./plain
 
-fn decoded(symbols: [Confidence]) -> (List<u8>, Int) {
-  size = (symbols.size - 12) / 16
-  var decisions = List.filled(8 * size, u64.max_value()), frame = List.filled(size, u8(0xa5))
-  cost = decode(symbols, edit decisions, edit frame)
+fn size_of(rate: Rate, received: [Confidence]) -> Size {
+  rates.frame_size(rate, received.size) else panic("the test made a frame of the wrong length")
+}
+
+// What an earlier frame left in the buffers mustn't matter.
+fn decoded(received: [Confidence], rate: Rate = :one_half) -> (List<u8>, Int) {
+  var choices = List.filled(3, [u8(0xff); 64])
+  var frame = List.filled(size_of(rate, received), u8(0xa5))
+  cost = decode(rate, received, edit choices, edit frame)
   (frame, cost)
 }
 
 // The chosen frame is encoded and scored afresh, so this covers the traceback as well as the
-// metrics.
-fn is_decoded_best(symbols: [Confidence]) -> Bool {
-  (frame, cost) = decoded(symbols)
-  cost == plain.best_score(symbols) and cost == plain.score(plain.convolve(frame), symbols)
+// metrics. It has to be the plain decoder's frame too, even in a tie.
+fn is_decoded_best(received: [Confidence], rate: Rate = :one_half) -> Bool {
+  (frame, cost) = decoded(received, rate)
+  symbols = plain.restore(rate, received, frame.size)
+  cost == plain.best_score(symbols)
+    and cost == plain.score(plain.convolve(frame), symbols)
+    and frame == plain.best_frame(symbols)
 }
 
-fn noise(edit rng: random.Rng, frame_size: Size, levels: [Confidence]) -> List<Confidence> {
-  var symbols = List<Confidence>()
-  for _ in 0..16 * frame_size + 12 { symbols.push(levels[rng.below(levels.size)]) }
-  symbols
+fn noise(
+  edit rng: random.Rng,
+  rate: Rate,
+  frame_size: Size,
+  levels: [Confidence],
+) -> List<Confidence> {
+  var received = List<Confidence>()
+  for _ in 0..rates.sent_count(rate, frame_size) { received.push(levels[rng.below(levels.size)]) }
+  received
 }
 
-test "a clean frame comes back at no cost" (frame: List<u8>) {
-  expect decoded(plain.heard(plain.convolve(frame))) == (frame, 0)
+test "a clean frame comes back at no cost" (rate: Rate, frame: List<u8>) {
+  expect decoded(plain.heard(plain.encode(rate, frame)), rate) == (frame, 0)
 }
 
 test "the path scores as well as the plain decoder's" (
@@ -43,17 +56,51 @@ test "no frame of one byte scores better than the chosen one" (symbols: [Confide
   }
 }
 
-test "loud noise, ties and silence don't upset the metrics" (seed: u32) {
+test "loud noise, ties and silence don't upset the metrics" (rate: Rate, seed: u32) {
   var rng = random.new(seed)
-  expect is_decoded_best(noise(edit rng, 20, [-15, 15]))
-  expect is_decoded_best(noise(edit rng, 5, [-15, 0, 15]))
-  expect is_decoded_best(noise(edit rng, 5, [-1, 0, 1]))
-  expect is_decoded_best(noise(edit rng, 2, [0]))
+  expect is_decoded_best(noise(edit rng, rate, 20, [-15, 15]), rate)
+  expect is_decoded_best(noise(edit rng, rate, 5, [-15, 0, 15]), rate)
+  expect is_decoded_best(noise(edit rng, rate, 5, [-1, 0, 1]), rate)
+  expect is_decoded_best(noise(edit rng, rate, 2, [0]), rate)
+}
+
+test "a frame may end anywhere in a pattern or a stretch" {
+  rate = each(Rate.all)
+  var rng = random.new(1)
+  levels: List<Confidence> = List.filled_by(31, level => i8(level - 15))
+  for size in List.filled_by(16, size => size)
+      + [stretch - 1, stretch, stretch + 1, 2 * stretch + 3] {
+    expect is_decoded_best(noise(edit rng, rate, size, levels), rate)
+  }
+}
+
+test "a long frame only holds the choices of about one stretch" {
+  rate = each(Rate.all)
+  var rng = random.new(1), choices = List<Row>(), frame = List.filled(3000, u8(0))
+  _ = decode(rate, noise(edit rng, rate, frame.size, [-9, -2, 0, 3, 15]), edit choices, edit frame)
+  expect choices.size < 2 * stretch
+}
+
+// Only the symbols that two frames share are heard, so both cost nothing until the very end.
+test "paths that don't meet are all kept until they do" {
+  zeros = List.filled(5 * stretch, u8(0))
+  other = List.filled(5 * stretch, u8(0b0101_0101))
+  sent = each(zeros, other)
+  var received = plain.heard(plain.convolve(sent))
+  (first, second) = (plain.convolve(zeros), plain.convolve(other))
+  for index in 0..received.size - 40 {
+    if first[index] != second[index] { received[index] = 0 }
+  }
+
+  var choices = List<Row>(), frame = List.filled(sent.size, u8(0))
+  expect decode(:one_half, received, edit choices, edit frame) == 0
+  expect choices.size == frame.size
+  expect is_decoded_best(received)
 }
 
 test "a long frame's cost goes far past what 16 bits hold" {
   var rng = random.new(2)
-  symbols = noise(edit rng, 2500, [-15, 15])
+  symbols = noise(edit rng, :one_half, 2500, [-15, 15])
   expect decoded(symbols).1 > 65_535
   expect is_decoded_best(symbols)
 }
