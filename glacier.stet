@@ -4,6 +4,7 @@
 pub module
 
 import ./codec/bits
+import ./codec/clean
 import ./codec/encoder
 import ./codec/frames
 import ./codec/rates
@@ -100,12 +101,15 @@ fn Decoder.recover(edit self, rate: Rate, received: [Confidence]) -> Size fails 
 
   size = report_size(rate, received.size) else fail :wrong_length
   frame_size = size + frames.checksum_size
-  @frame.grow_to(frame_size, 0)
+  @frame.grow_to(frame_size + clean.slack, 0)
 
   // There's room for the worst case, in which no two paths meet. The search seldom touches more
   // than the first 20 KB, and the rest takes no real memory until it does.
   @choices.reserve_exact(max(frame_size - @choices.size, 0))
-  _ = viterbi.decode(rate, received, edit @choices, edit @frame[..frame_size])
+  if not clean.read(rate, received, edit @frame[..frame_size + clean.slack]) {
+    _ = viterbi.decode(rate, received, edit @choices, edit @frame[..frame_size])
+  }
+
   if not frames.is_intact(@frame[..frame_size]) { fail :bad_checksum }
   size
 }

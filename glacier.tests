@@ -88,6 +88,21 @@ test "errors and erasures within the code's distance are corrected" (rate: Rate,
   expect decoder.decode(rate, received) == report
 }
 
+test "a report is returned just when the plain decoder's frame is intact" (rate: Rate, seed: u32) {
+  var rng = random.new(seed), decoder = Decoder.new()
+  for damage in [0.0, 0.002, 0.02, 0.1] {
+    size = rng.below(24)
+    var received = heard(encode(rate, rng.bytes(size)), 1)
+    for edit confidence in received {
+      confidence *= i8(if rng.chance(damage) { rng.between(-15, 0) } else { rng.between(1, 15) })
+    }
+
+    frame = plain.best_frame(plain.restore(rate, received, size + frames.checksum_size))
+    expected = if frames.is_intact(frame) { copy frame[..size] } else { none }
+    expect outcome(edit decoder, rate, received) == expected
+  }
+}
+
 test "a well encoded frame with the wrong checksum is refused" (
   rate: Rate,
   report: List<u8>,
@@ -145,7 +160,7 @@ test "the buffers stay at the size of the longest report" {
   }
 
   // A row has one bit for each of 64 states in each of eight steps.
-  expect decoder.frame.size == 100 and decoder.choices.size == 100
+  expect decoder.frame.size == 100 + clean.slack and decoder.choices.size == 100
 }
 
 test "a decoder only allocates for a report that's longer than any before" {
