@@ -6,9 +6,9 @@
 pub module
 
 import hint
-import math { tau }
 import cpu/simd512
 import ./glacier { Bits, Confidence }
+import ./link/fading { Chord }
 import ./link/noise { Noise }
 import ./link/receiver
 
@@ -28,109 +28,73 @@ pub data Site {
   drift_m_per_bit: NonNegative = 0.000_000_01,
 } where snr_db.is_finite() and echo <= 1.0
 
-pub type Channel { site: Site, pub readonly drifted_m: NonNegative, noise: Noise }
+pub type Channel { site: Site, pub readonly drifted_m: NonNegative, chord: Chord, noise: Noise }
 
 // The signal's strength is worked out afresh after this many bits.
 const steady_bits = 64
 
 // It's estimated for this many such blocks at once.
-const group_blocks = 8
+const group_blocks = fading.lanes
 
 // The same seed gives the same noise.
 pub fn Channel.new(site: Site, seed: Int) -> Channel {
-  Channel { site, drifted_m: 0.0, noise: Noise.new(seed) }
+  Channel { site, drifted_m: 0.0, chord: Chord.new(), noise: Noise.new(seed) }
 }
 
 // Moves the probe along with the ice, as happens between reports.
 pub fn Channel.drift(edit self, metres: NonNegative) { @drifted_m += metres }
 
 // Es/N0 where the probe is now.
-pub fn Channel.snr_db(self) -> F64 { snr_db_at(@site, @drifted_m) }
-
-fn snr_db_at(site: Site, drifted_m: F64) -> F64 {
-  range_m = site.depth_m.hypot(drifted_m)
-  spreading_db = 20.0 * (range_m / site.depth_m).log10()
-  absorption_db = site.absorption_db_per_m * (range_m - site.depth_m)
-
-  // The direct signal and the echo add as two vectors, with this angle between them.
-  phase = tau * drifted_m / site.fade_spacing_m
-  echo_db = 20.0 * (1.0 + site.echo * phase.cos()).hypot(site.echo * phase.sin()).log10()
-  site.snr_db - spreading_db - absorption_db + echo_db
-}
-
-// The noise has a variance of 1, which makes N0 equal to 2.
-fn amplitude_at(site: Site, drifted_m: F64) -> F64 {
-  hint.no_inline()
-  (2.0 * F64(10.0).pow(snr_db_at(site, drifted_m) / 10.0)).sqrt()
-}
-
-// The same amplitude without the detour through decibels.
-inline fn estimated_amplitude_at(site: Site, drifted_m: F64) -> F64 {
-  depth_m = site.depth_m
-  range_squared = depth_m * depth_m + drifted_m * drifted_m
-  direct_db = site.snr_db - site.absorption_db_per_m * (range_squared.sqrt() - depth_m)
-  cosine = (0.5 * (tau * drifted_m / site.fade_spacing_m)).cos()
-  echo_power = (1.0 - site.echo) * (1.0 - site.echo) + 4.0 * site.echo * cosine * cosine
-  (2.0 * (db_to_ln * direct_db).exp() * echo_power * (depth_m * depth_m / range_squared)).sqrt()
-}
-
-const db_to_ln = F64(10.0).ln() / 10.0
-
-// Within these limits, nothing in the estimate overflows, and it's right to within a part in 10^8,
-// or 10^-9 at the bottom of a fade. Past them, rounding can make the two formulas differ by more.
-fn can_estimate(site: Site, drifted_m: F64) -> Bool {
-  site.snr_db <= 100.0
-    and 1e-9 <= site.depth_m <= 1e9
-    and site.absorption_db_per_m * site.depth_m <= 1e6
-    and drifted_m <= min(1e12, 1e6 * site.fade_spacing_m)
-}
+pub fn Channel.snr_db(self) -> F64 { fading.snr_db(@site, @drifted_m) }
 
 // Sends the bits, and replaces what's in `received` with the receiver's confidence in each.
 pub simd fn Channel.transmit(edit self, sent: Bits, edit received: List<Confidence>) {
   simd512.enable()
 
   // The receiver writes a whole window at a time, which may run past the last bit.
-  received.clear()
   received.grow_to(sent.size + noise.window, 0)
   for group_start in 0..sent.size by group_blocks * steady_bits {
-    var places = [0.0; group_blocks], amplitudes = [0.0; group_blocks]
-    for block in 0..group_blocks {
-      places[block] = @drifted_m
-      bit_count = (sent.size - group_start - block * steady_bits).clamp(0, steady_bits)
-      @drift(F64(bit_count) * @site.drift_m_per_bit)
-    }
-
-    if can_estimate(@site, @drifted_m) {
-      for k in 0..group_blocks { amplitudes[k] = estimated_amplitude_at(@site, places[k]) }
-    } else {
-      for k in 0..group_blocks { amplitudes[k] = amplitude_at(@site, places[k]) }
-    }
-
+    group_size = min(sent.size - group_start, group_blocks * steady_bits)
+    places = @drift_through(group_size)
+    amplitudes = @chord.follow(@site, places)
     var scales = [receiver.Scale { gain: 0.0, one: 0.0, zero: 0.0, doubt: 0 }; group_blocks]
     for k in 0..group_blocks { scales[k] = receiver.scale_for(amplitudes[k]) }
 
-    group_end = min(group_start + group_blocks * steady_bits, sent.size)
-    var at = group_start
-    while at < group_end {
-      block = (at - group_start) / steady_bits
-      offset = at % steady_bits
-      count = min(min(steady_bits - offset, group_end - at), @noise.ready())
-      bits = block_bits(sent, at - offset) >> offset
-      edit heard = received[at..at + noise.window]
-      if not receiver.estimate(scales[block], bits, @noise.upcoming(), edit heard) {
-        var rng = @noise.exact()
-        receiver.exact(amplitude_at(@site, places[block]), bits, edit rng, edit heard[..count])
-      }
+    for block in 0..group_size.ceil_div(steady_bits) {
+      start = group_start + block * steady_bits
+      count = min(sent.size - start, steady_bits)
+      bits = sent.bytes[start / 8..].load_le64_padded().swap_bytes().reverse_bits()
 
-      @noise.skip(count)
-      at += count
+      // This takes a second pass if a batch of noise ends inside the block.
+      var done: Size = 0
+      while done < count {
+        part = min(count - done, @noise.ready())
+        edit heard = received[start + done..start + done + noise.window]
+        if not receiver.estimate(scales[block], bits >> done, @noise.upcoming(), edit heard) {
+          hint.cold_path()
+          var rng = @noise.exact()
+          amplitude = fading.amplitude(@site, places[block])
+          receiver.exact(amplitude, bits >> done, edit rng, edit heard[..part])
+        }
+
+        @noise.skip(part)
+        done += part
+      }
     }
   }
 
   received.truncate(sent.size)
 }
 
-// A block's bits, with the first one lowest.
-inline fn block_bits(sent: Bits, start: Size) -> u64 {
-  sent.bytes[start / 8..].load_le64_padded().swap_bytes().reverse_bits()
+// Drifts while a group's bits are sent, and returns where the probe was as each block began. It
+// adds a block at a time, since the rounding of the sums is part of what a seed repeats.
+inline fn Channel.drift_through(edit self, bit_count: Size) -> fading.Row {
+  var places = [0.0; group_blocks], place: F64 = @drifted_m
+  for block in 0..group_blocks {
+    places[block] = place
+    place += F64((bit_count - block * steady_bits).clamp(0, steady_bits)) * @site.drift_m_per_bit
+  }
+
+  @drifted_m = place
+  places
 }

@@ -152,25 +152,3 @@ test "an outlandish site is heard as by the plain link" {
   )
   expect_plain_answers(site, 1, [0, 1, 63, 64, 65, 700, 2000], 0.0)
 }
-
-test "the estimated amplitude is as close as the receiver needs, wherever it's used" (seed: u32) {
-  var rng = random.new(seed)
-  for _ in 0..100 {
-    depth_m = F64(10.0).pow(18.0 * rng.float() - 9.0)
-    site = Site {
-      ..any_site(edit rng),
-      snr_db: 100.0 * rng.float(),
-      depth_m,
-      absorption_db_per_m: F64(10.0).pow(12.0 * rng.float() - 6.0) / depth_m,
-      fade_spacing_m: depth_m * F64(10.0).pow(-9.0 * rng.float()),
-    }
-
-    // Half of the places are at the bottom of a fade.
-    turns = F64(10.0).pow(6.0 * rng.float())
-    drifted_m = site.fade_spacing_m * if rng.chance(0.5) { turns } else { turns.floor() + 0.5 }
-    if can_estimate(site, drifted_m) {
-      exact = amplitude_at(site, drifted_m)
-      expect is_near(estimated_amplitude_at(site, drifted_m), exact, 1e-8 * exact + 1e-9)
-    }
-  }
-}

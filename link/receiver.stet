@@ -19,15 +19,16 @@ const highest = unit / 2 + max_confidence * unit
 // Noise is never over 14, so any stronger signal than this is heard just as surely.
 const sure_amplitude = 32.0
 
-// Four times an F32's relative rounding error.
-const rounding = 1.0 / F64(1 << 22)
+// A confidence that isn't limited is made of terms of at most 4A^2 + 16. This share of that covers
+// the roundings to F32, which add up to 1.3 parts in 10^7, and a part in 10^7 for the amplitude.
+const rounding = 2.5e-7
 
 // An estimate is `gain * noise` plus `one` or `zero`. Those include a half, so that dropping the
 // fraction rounds it, and the error bound, so that it can only be too high. It's in doubt if its
 // fraction is below `doubt`.
 pub data Scale { gain: F32, one: F32, zero: F32, doubt: u32 }
 
-// The amplitude may be out by a part in 10^8.
+// The amplitude may be out by a part in 10^7.
 pub inline fn scale_for(amplitude: F64) -> Scale {
   limited = if amplitude < sure_amplitude { amplitude } else { sure_amplitude }
   gain = 4.0 * limited

@@ -11,7 +11,7 @@ test "an estimate near a rounding boundary is right, or in doubt" (seed: u32) {
     boundary = F64(rng.between(-15, 14)) + 0.5
     sample = boundary / (4.0 * amplitude) - signal + 2e-5 * (rng.float() - 0.5)
     rough = F32(sample + 0.7 * noise.max_error * rng.float().round().mul_add(2.0, -1.0))
-    scale = scale_for(amplitude * (1.0 + 2e-8 * (rng.float() - 0.5)))
+    scale = scale_for(amplitude * (1.0 + 2e-7 * (rng.float() - 0.5)))
     if estimate(scale, if is_one { u64.max_value() } else { 0 }, [rough; window], edit heard) {
       expect heard[0] == glacier.confidence(2.0 * amplitude * (signal + sample))
       trusted += 1
