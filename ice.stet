@@ -5,7 +5,6 @@
 
 pub module
 
-import hint
 import cpu/simd512
 import ./glacier { Bits, Confidence }
 import ./link/fading { Chord }
@@ -71,7 +70,6 @@ pub simd fn Channel.transmit(edit self, sent: Bits, edit received: List<Confiden
         part = min(count - done, @noise.ready())
         edit heard = received[start + done..start + done + noise.window]
         if not receiver.estimate(scales[block], bits >> done, @noise.upcoming(), edit heard) {
-          hint.cold_path()
           var rng = @noise.exact()
           amplitude = fading.amplitude(@site, places[block])
           receiver.exact(amplitude, bits >> done, edit rng, edit heard[..part])

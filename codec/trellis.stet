@@ -6,7 +6,6 @@
 // rotated, and by one bit less after each step. Every fourth step moves them all, which keeps the
 // other three within 16 bytes, where shuffles are quick. After each four, lane k has state k.
 
-import hint
 import masks
 import cpu/simd512
 import ./code
@@ -127,7 +126,6 @@ inline fn state_in(lane: Int, turn: Int) -> Int { ((lane * 65) >> (3 - turn)) & 
 // Renormalises the metrics if any is over the ceiling, by subtracting the lowest from them all.
 inline fn Search.make_room(edit self) {
   if masks.bitmask_x64(k => @metrics[k] > ceiling) != 0 {
-    hint.cold_path()
     var lowest: u8 = 255
     for k in 0..64 { lowest = min(lowest, @metrics[k]) }
     for k in 0..64 { @metrics[k] -%= lowest }

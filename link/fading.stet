@@ -1,7 +1,6 @@
 // How strong the signal is as the probe drifts: exactly, and by two quicker ways that are right to
 // a part in 10^7, or to 10^-9 at the bottom of a fade.
 
-import hint
 import math { tau }
 import cpu/simd512
 import ../ice { Site }
@@ -19,7 +18,6 @@ pub fn snr_db(site: Site, drifted_m: F64) -> F64 {
 
 // The noise has a variance of 1, which makes N0 equal to 2.
 pub fn amplitude(site: Site, drifted_m: F64) -> F64 {
-  hint.no_inline()
   (2.0 * F64(10.0).pow(snr_db(site, drifted_m) / 10.0)).sqrt()
 }
 
@@ -72,7 +70,6 @@ const db_to_ln = F64(10.0).ln() / 10.0
 
 // Works out amplitudes without the detour through decibels, for places that are in order.
 simd fn estimate(site: Site, places: Row) -> Row {
-  hint.no_inline()
   simd512.enable()
   var amplitudes = [0.0; lanes]
   if not can_estimate(site, places[lanes - 1]) {

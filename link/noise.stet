@@ -2,7 +2,6 @@
 // made a batch at a time, as estimates that suit vector code. The exact values are there on
 // request.
 
-import hint
 import masks
 import random { Rng }
 import cpu/simd
@@ -58,7 +57,6 @@ pub inline fn Noise.skip(edit self, count: Size) { @used += count }
 
 // A generator whose `normal` gives the exact values of the upcoming noise. This takes microseconds.
 pub fn Noise.exact(self) -> Rng {
-  hint.no_inline()
   var rng = @batch_start
   for _ in 0..@used { _ = rng.normal() }
   rng
@@ -68,7 +66,6 @@ pub fn Noise.exact(self) -> Rng {
 type Marks = [u8; batch_size / 8]
 
 simd fn Noise.refill(edit self) {
-  hint.no_inline()
   simd512.enable()
   simd.enable_gathers()
 
@@ -200,7 +197,6 @@ inline fn short_at(trail: Trail, index: u32) -> u32 {
 
 // Returns the sample that starts at this draw, and how many draws it takes.
 fn exact_sample(trail: Trail, index: Size) -> (F32, Size) {
-  hint.no_inline()
   var rng = xoshiro.rng_at(trail, index), follower = copy rng, draws = 0
   sample = rng.normal()
   while follower.stand_in() != rng.stand_in() {
@@ -212,12 +208,9 @@ fn exact_sample(trail: Trail, index: Size) -> (F32, Size) {
 }
 
 inline fn move_forward(edit buffer: Buffer, from: Size, to: Size, count: Size) {
-  var done = 0
-  loop {
+  for done in 0..count by gap {
     var moving = [F32(0); gap]
     for k in 0..gap { moving[k] = buffer[from + done + k] }
     for k in 0..gap { buffer[to + done + k] = moving[k] }
-    done += gap
-    if done >= count { break }
   }
 }
