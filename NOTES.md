@@ -12,6 +12,8 @@
 5. A bit that wasn't sent counts for nothing, and a doubtful bit counts for less than a sure one.
 6. A decoder reuses its buffers, and nothing that it decoded before changes its next answer.
 7. A few million bits are decoded in seconds at most.
+8. A channel's confidences depend only on its site, its seed and the calls made on it, and are the
+   same on every processor.
 
 ## Other rules
 - An empty report is allowed, and costs the bits of its checksum and tail.

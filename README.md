@@ -34,12 +34,12 @@ fn main() {
 | `rate_for(snr_db)` | Picks the rate that sends the fewest bits on such a link. The receiver has to be told which it was. |
 | `bit_count(rate, size)`, `report_size(rate, bits)` | Convert between a report's bytes and the bits sent for it. |
 
-There are three programs in examples/. Build and run one like this:
+There are four programs in examples/. Build and run one like this:
 
     stet build examples/season.stet -o tmp/season && tmp/season
 
-season.stet follows a drifting probe for 120 days, speed.stet times the codec, and losses.stet
-measures how many reports each rate loses.
+season.stet follows a drifting probe for 120 days, speed.stet times the codec, losses.stet measures
+how many reports each rate loses, and replay.stet is the load that the package is tuned on.
 
 ## The code
 A frame is the report, its CRC-32 (started from 0x49434521, and sent lowest byte first) and six zero
@@ -54,10 +54,28 @@ bits. Each byte goes in highest bit first. The code has constraint length 7 and 
 | `:five_sixths` | 10101 | 11010 | 5 dB |
 | `:seven_eighths` | 1000101 | 1111010 | 5.5 dB |
 
-The decoder keeps 64 one-byte metrics in vector registers, and renormalises them every eight steps.
-It stores 64 bits a step, and traces back over the whole frame, so its buffers use 81 bytes for each
-byte of the longest frame. On one core with AVX2, an optimized build decodes four million bits in
-about 30 ms, and encodes them in about 10 ms.
+The decoder keeps 64 one-byte metrics in a vector, and renormalises them when one nears the top. It
+stores one bit per state per step, and traces back as far as the paths to all 64 states agree. So it
+normally uses about 20 KB and a copy of the frame. It reserves 64 more bytes for each byte of the
+longest frame, which only take real memory if the paths don't agree. A frame that arrives without a
+single error is read directly, since the search could give no other answer.
+
+## Speed
+The replay encodes, sends and decodes 400,000 short reports and ten logs of 500,000 bytes. On one
+3 GHz core with AVX-512 it takes about 1 s, and 1.7 times as long with AVX2 alone. It peaks at 11 MB,
+of which 8 MB are one log's confidences.
+
+| For a 50-byte report | Time |
+|-|-|
+| Encode it | under 0.1 µs |
+| Send it over the ice | about 0.9 µs |
+| Decode it, if it has no errors | under 0.1 µs |
+| Decode it by the search | about 1 µs |
+
+A channel's noise is what `random.new(seed)` gives from `normal()`. It's made 2,048 draws at a time,
+so a channel takes 10 KB and a few microseconds to start. Keep one for each link. The channel
+estimates in vectors, and works a confidence out exactly only when the estimate is too close to call.
+That relies on how Stet's `random` makes its numbers, and the tests in link/ fail if that changes.
 
 ## What's proved, checked and tested
 **Proved**
@@ -67,20 +85,24 @@ about 30 ms, and encodes them in about 10 ms.
 - Every pattern sends at least one symbol in each step, and either symbol reveals the step's bit.
 - The cost of a symbol is the receiver's confidence against it, and is zero if it's unknown. That the
   search adds up those costs rightly is only tested.
-- Restoring the punctured symbols, the search and the traceback never allocate.
+- The search's steps, the traceback and the direct read never allocate. That a decoder's buffers
+  don't grow between those is only tested.
 
 **Checked on every call**
 - A report is returned only if its checksum is right. Random damage passes about once in 2^32 times,
   and a checksum is no defence against forgery.
-- No byte metric overflows. codec/viterbi.stet explains why no sum can be over 240, and the decoder
-  would panic sooner than return an answer if one could have wrapped.
+- No byte metric overflows. Every few steps the decoder checks that the metrics have room for the next
+  few, and would panic if renormalising didn't make it. That the room is enough is argued at
+  `ceiling` in codec/trellis.stet, and is only tested.
 
 **Only tested**
 - Without noise, every report comes back exactly at every rate, even at the lowest confidence.
 - The chosen path scores as well as that of a plain decoder with wide integers (codec/plain.tests),
-  and on one-byte frames, as well as the best of all 256.
+  and on one-byte frames, as well as the best of all 256. It's the same path too, even in a tie, and
+  whether the frame was searched or read directly.
 - The encoder and the puncturing agree with plain versions, the rates have their published free
   distances, and errors within those distances are corrected.
 - Silence, a stuck receiver and pure noise are refused.
 - A decoder's buffers only grow for a longer report, and earlier reports don't change its answers.
+- A channel gives the same confidences as a plain one that works out every sample (link/plain.tests).
 - The ice model, the choice of rate, and the speed on four million bits.

@@ -1,6 +1,6 @@
 // Soft decisions: what a receiver believes about each bit.
 
-// This is the most that leaves the decoder's metrics in a byte for eight steps (see viterbi.stet).
+// This is the most that leaves the decoder's metrics in a byte (see `ceiling` in trellis.stet).
 pub const max_confidence = 15
 
 // A positive number says that the bit is a 1, a negative one that it's a 0, and zero that nothing

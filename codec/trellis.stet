@@ -20,14 +20,15 @@ pub data Search { metrics: Row, subtracted: Int, used: Size }
 
 // Why a metric never overflows. Of the two ways into a state, which send opposite symbols, one
 // costs at most 15. So the highest metric rises by at most 15 in a step that sends both symbols,
-// and not at all in a step that sends one. Until four steps have sent both, no sum is more than 3 *
-// 15 + 30 above where it began, and breaking a tie adds 1. `make_room` is called at least that
-// often.
+// and not at all in a step that sends one. Until a fifth step sends both, no sum is more than 75
+// above where the highest began, and breaking a tie adds 1. `make_room` is called before then.
 const ceiling = 255 - 1 - 5 * max_confidence
 
 // Just one path leads from state 0 to each state in six steps. Working out its cost means that no
 // metric has to stand for "unreachable", which a byte has no room for.
 pub simd fn open(rate: Rate, received: [Confidence]) -> Search {
+  claim never allocates
+
   simd512.enable()
   var metrics = [u8(0); 64], used = 0
   for position in 0..2 * code.memory {
