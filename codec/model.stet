@@ -1,0 +1,108 @@
+// What the codec has to do, in the terms that its claims use. It's written from the standard, one
+// bit at a time and with exact integers, and calls none of the package's code.
+//
+// Each step makes two symbols, x and y, and `which` is 0 for x and 1 for y.
+
+import ./rates { Rate }
+import ./soft { Confidence }
+
+// A bit of some bytes, highest first. Before and after them there are only zeros.
+pub spec fn bit_at(bytes: [u8], index: Int) -> Bool {
+  0 <= index < 8 * bytes.size and (bytes[index / 8] >> (7 - index % 8)) & 1 == 1
+}
+
+// The encoder's state after this many steps is its last six bits, with the newest lowest.
+pub spec fn state_after(frame: [u8], steps: Int) -> Int {
+  opaque
+
+  claim 0 <= result < 64
+
+  32 * Int(bit_at(frame, steps - 6))
+    + 16 * Int(bit_at(frame, steps - 5))
+    + 8 * Int(bit_at(frame, steps - 4))
+    + 4 * Int(bit_at(frame, steps - 3))
+    + 2 * Int(bit_at(frame, steps - 2))
+    + Int(bit_at(frame, steps - 1))
+}
+
+// A step's register is the state before it, and then its own bit.
+pub spec fn register_at(frame: [u8], step: Int) -> Int {
+  2 * state_after(frame, step) + Int(bit_at(frame, step))
+}
+
+// The polynomials 171 and 133 (octal), as sums of a register's bits.
+pub spec fn symbol(register: Int, which: Int) -> Bool {
+  opaque
+
+  shared = register + register / 4 + register / 8 + register / 64
+  (shared + if which == 0 { register / 2 } else { register / 32 }) % 2 == 1
+}
+
+// DVB-S's puncturing patterns.
+pub spec fn is_sent(rate: Rate, step: Int, which: Int) -> Bool {
+  opaque
+
+  match rate {
+    :one_half => true
+    :two_thirds => step % 2 == 0 or which == 1
+    :three_quarters => step % 3 == 0 or (which == 1) == (step % 3 == 1)
+    :five_sixths => step % 5 == 0 or (which == 1) == (step % 5 is 1 | 3)
+    :seven_eighths => step % 7 == 0 or (which == 1) == (step % 7 is 1 | 2 | 3 | 5)
+  }
+}
+
+// The number of symbols that a step sends.
+pub spec fn sent_in(rate: Rate, step: Int) -> Int {
+  Int(is_sent(rate, step, 0)) + Int(is_sent(rate, step, 1))
+}
+
+// The number of bits that are sent before this step.
+pub spec fn sent_before(rate: Rate, step: Int) -> Int {
+  opaque
+
+  claim result >= 0
+
+  if step <= 0 { 0 } else { sent_before(rate, step - 1) + sent_in(rate, step - 1) }
+}
+
+// Where a symbol is among the bits that are sent.
+pub spec fn place(rate: Rate, step: Int, which: Int) -> Int {
+  sent_before(rate, step) + Int(which == 1 and is_sent(rate, step, 0))
+}
+
+// What the receiver believes about a symbol. It knows nothing of one that wasn't sent.
+pub spec fn heard(rate: Rate, received: [Confidence], step: Int, which: Int) -> Int {
+  claim -15 <= result <= 15
+
+  at = place(rate, step, which)
+  if is_sent(rate, step, which) and at < received.size { received[at] } else { 0 }
+}
+
+// A path pays the receiver's confidence in each symbol that it contradicts.
+pub spec fn penalty(is_one: Bool, confidence: Int) -> Int {
+  max(if is_one { -confidence } else { confidence }, 0)
+}
+
+pub spec fn step_cost(rate: Rate, received: [Confidence], step: Int, register: Int) -> Int {
+  opaque
+
+  claim 0 <= result <= 15 * sent_in(rate, step)
+
+  penalty(symbol(register, 0), heard(rate, received, step, 0))
+    + penalty(symbol(register, 1), heard(rate, received, step, 1))
+}
+
+// The plain Viterbi decoder's metric: the least that a path pays to be in this state after this
+// many steps. It starts in state 0, so for six steps the bit that leaves the state can only be 0.
+pub spec fn metric(rate: Rate, received: [Confidence], steps: Int, state: Int) -> Int {
+  opaque
+
+  claim 0 <= result <= 30 * max(steps, 0)
+
+  if steps <= 0 { return 0 }
+  by_zero =
+    metric(rate, received, steps - 1, state / 2) + step_cost(rate, received, steps - 1, state)
+  by_one = metric(rate, received, steps - 1, state / 2 + 32)
+    + step_cost(rate, received, steps - 1, state + 64)
+  if steps <= 6 { by_zero } else { min(by_zero, by_one) }
+}

@@ -1,0 +1,86 @@
+// Ties the package's polynomials and patterns to the model's, and has the facts about them that
+// other proofs use.
+
+import ../code { Register }
+import ../model { is_sent, sent_before, sent_in, symbol }
+import ../rates { Rate }
+
+pub proof fn taps_match(register: Register) {
+  claim code.symbol(register, code.x_taps) == symbol(register, 0) by { cases register }
+  claim code.symbol(register, code.y_taps) == symbol(register, 1) by { cases register }
+}
+
+pub proof fn pattern_matches(rate: Rate, step: Int) {
+  require 0 <= step < 1 << 60
+  claim rates.is_sent(rate, 2 * step) == is_sent(rate, step, 0) by { cases rate }
+  claim rates.is_sent(rate, 2 * step + 1) == is_sent(rate, step, 1) by { cases rate }
+}
+
+// Each step sends one symbol, and the first of each period sends both.
+pub proof fn step_sends(rate: Rate, step: Int) {
+  require step >= 0
+  claim sent_in(rate, step) == 1 + Int(step % rate.period == 0) by { cases rate }
+}
+
+pub proof fn count_is(rate: Rate, step: Int) {
+  require step >= 0
+  claim sent_before(rate, step) == step + (step + rate.period - 1) / rate.period by { cases rate }
+
+  unfold sent_before(rate, step)
+  if step > 0 {
+    count_is(rate, step - 1)
+    step_sends(rate, step - 1)
+  }
+}
+
+pub proof fn count_matches(rate: Rate, step: Int) {
+  require 0 <= step < 1 << 60
+  claim rates.sent_before(rate, step) == sent_before(rate, step) by { cases rate }
+
+  count_is(rate, step)
+}
+
+pub proof fn pattern_repeats(rate: Rate, start: Int, step: Int) {
+  require start >= 0, step >= 0, start % rate.period == 0
+  claim is_sent(rate, start + step, 0) == is_sent(rate, step, 0) by { cases rate }
+  claim is_sent(rate, start + step, 1) == is_sent(rate, step, 1) by { cases rate }
+  claim sent_before(rate, start + step) == sent_before(rate, start) + sent_before(rate, step) by {
+    cases rate
+  }
+
+  count_is(rate, start)
+  count_is(rate, step)
+  count_is(rate, start + step)
+}
+
+// A later step's bits come after an earlier one's.
+pub proof fn count_grows(rate: Rate, step: Int, later: Int) {
+  require 0 <= step <= later
+  claim sent_before(rate, step) + later - step <= sent_before(rate, later)
+  claim if step < later {
+    sent_before(rate, step) + sent_in(rate, step) <= sent_before(rate, later)
+  }
+
+  decreases later - step
+
+  if step < later {
+    unfold sent_before(rate, step + 1)
+    step_sends(rate, step)
+    count_grows(rate, step + 1, later)
+  }
+}
+
+// The two ways into a state send opposite symbols, and so do the two ways out.
+pub proof fn end_bits_flip_both(register: Int) {
+  require 0 <= register < 64
+  claim symbol(register + 64, 0) != symbol(register, 0)
+  claim symbol(register + 64, 1) != symbol(register, 1)
+  claim symbol(2 * register + 1, 0) != symbol(2 * register, 0)
+  claim symbol(2 * register + 1, 1) != symbol(2 * register, 1)
+}
+
+pub proof fn code_is_linear(a: u8, b: u8) {
+  require a < 128, b < 128
+  claim symbol(a ^ b, 0) == (symbol(a, 0) != symbol(b, 0)) by bits
+  claim symbol(a ^ b, 1) == (symbol(a, 1) != symbol(b, 1)) by bits
+}
