@@ -6,9 +6,14 @@
 // rotated, and by one bit less after each step. Every fourth step moves them all, which keeps the
 // other three within 16 bytes, where shuffles are quick. After each four, lane k has state k.
 
+part proofs/lanes
+
 import masks
 import cpu/simd512
 import ./code
+import ./model
+import ./proofs/spread
+import ./proofs/symbols
 import ./rates { Rate }
 import ./soft { Confidence, max_confidence }
 
@@ -16,48 +21,87 @@ import ./soft { Confidence, max_confidence }
 pub type Row = [u8; 64]
 
 // A state's cost is `subtracted` plus its metric. `used` counts the received bits so far.
-pub data Search { metrics: Row, subtracted: Int, used: Size }
+pub data Search { metrics: Row, subtracted: Int, used: Size, steps: ProofOnly<Int> }
+
+// The search has the plain decoder's metrics, exactly, so none has overflowed.
+pub spec fn Search.is_exact(self, rate: Rate, received: [Confidence]) -> Bool {
+  @steps >= code.memory
+    and @used == model.sent_before(rate, @steps)
+    and are_exact(rate, received, @steps, 3, @metrics, @subtracted)
+}
 
 // Why a metric never overflows. Of the two ways into a state, which send opposite symbols, one
 // costs at most 15. So the highest metric rises by at most 15 in a step that sends both symbols,
 // and not at all in a step that sends one. Until a fifth step sends both, no sum is more than 75
 // above where the highest began, and breaking a tie adds 1. `make_room` is called before then.
+// `take_step` has its callers prove this, so a higher ceiling is refused.
 const ceiling = 255 - 1 - 5 * max_confidence
 
 // Just one path leads from state 0 to each state in six steps. Working out its cost means that no
 // metric has to stand for "unreachable", which a byte has no room for.
 pub simd fn open(rate: Rate, received: [Confidence]) -> Search {
+  require received.size >= rates.sent_before(rate, code.memory)
+  claim result.steps == code.memory and result.is_exact(rate, received)
   claim never allocates
 
   simd512.enable()
   var metrics = [u8(0); 64], used = 0
+  proof symbols.count_matches(rate, code.memory)
   for position in 0..2 * code.memory {
+    invariant used == model.place(rate, position / 2, position % 2)
+    invariant every k in 0..64 { metrics[k] == opening_cost(rate, received, position, k) }
+
+    proof opening_goes_on(rate, received, position)
     if rates.is_sent(rate, position) {
-      ones = opening_symbols[position]
+      ones = opening.symbols[position]
       confidence = received[used]
       for k in 0..64 { metrics[k] +%= soft.cost(ones[k] == 1, confidence) }
       used += 1
     }
   }
 
-  Search { metrics, subtracted: 0, used }
+  proof opening_ends(rate, received)
+  Search { metrics, subtracted: 0, used, steps: proof_only(code.memory) }
 }
 
-const opening_symbols: List<Row> = List.filled_by(2 * code.memory, position => {
-  var ones = [u8(0); 64]
-  taps = if position % 2 == 0 { code.x_taps } else { code.y_taps }
-  for state in 0..64 {
-    ones[state] = u8(Int(code.symbol(state >> (5 - position / 2), taps)))
+// The symbols that are sent on the way to each state.
+type Opening { symbols: [Row; 2 * code.memory] }
+  claim every position in 0..2 * code.memory {
+    every k in 0..64 { (@symbols[position][k] == 1) == opening_symbol(position, k) }
   }
 
-  ones
-})
+const opening = Opening.new()
+
+fn Opening.new() -> Opening {
+  var rows = [[u8(0); 64]; 2 * code.memory]
+  for position in 0..2 * code.memory {
+    invariant every done in 0..position {
+      every k in 0..64 { (rows[done][k] == 1) == opening_symbol(done, k) }
+    }
+
+    taps = if position % 2 == 0 { code.x_taps } else { code.y_taps }
+    var ones = [u8(0); 64]
+    for state in 0..64 {
+      invariant every k in 0..state { (ones[k] == 1) == opening_symbol(position, k) }
+
+      register = state >> (5 - position / 2)
+      proof symbols.taps_match(register)
+      ones[state] = u8(Int(code.symbol(register, taps)))
+    }
+
+    rows[position] = ones
+  }
+
+  Opening { symbols: rows }
+}
 
 // Takes eight steps for each row, and records in it the eight choices on each state's cheapest
 // path, first one highest. A choice is the bit that left the state, so that's a byte of the frame,
 // and its top six bits are the state that the path was in before. The search must be a whole number
 // of puncturing patterns past its opening.
 pub simd fn Search.advance(edit self, rate: Rate, received: [Confidence], edit rows: [Row]) {
+  proved require @is_ready(rate, received, rows.size)
+  claim @steps == old @steps + 8 * rows.size and @is_exact(rate, received)
   claim never allocates
 
   simd512.enable()
@@ -73,17 +117,23 @@ pub simd fn Search.advance(edit self, rate: Rate, received: [Confidence], edit r
 }
 
 inline fn Search.advance_at(edit self, rate: Rate, received: [Confidence], edit rows: [Row]) {
+  proved require @is_ready(rate, received, rows.size)
+  claim @steps == old @steps + 8 * rows.size and @is_exact(rate, received)
+
   var search = copy self
+  spec origin = @steps
   for start in 0..rows.size by rate.period {
+    invariant search.has_taken(rate, received, origin, rows, start)
+
     // The pattern is back where it began after `period` bytes, which is at most 7. They're written
     // out because a loop over them isn't unrolled.
-    search.take_byte(rate, received, start, 0, edit rows)
-    search.take_byte(rate, received, start, 1, edit rows)
-    search.take_byte(rate, received, start, 2, edit rows)
-    search.take_byte(rate, received, start, 3, edit rows)
-    search.take_byte(rate, received, start, 4, edit rows)
-    search.take_byte(rate, received, start, 5, edit rows)
-    search.take_byte(rate, received, start, 6, edit rows)
+    search.take_byte(rate, received, start, 0, edit rows, proof_only(origin))
+    search.take_byte(rate, received, start, 1, edit rows, proof_only(origin))
+    search.take_byte(rate, received, start, 2, edit rows, proof_only(origin))
+    search.take_byte(rate, received, start, 3, edit rows, proof_only(origin))
+    search.take_byte(rate, received, start, 4, edit rows, proof_only(origin))
+    search.take_byte(rate, received, start, 5, edit rows, proof_only(origin))
+    search.take_byte(rate, received, start, 6, edit rows, proof_only(origin))
   }
 
   self = search
@@ -97,19 +147,71 @@ inline fn Search.take_byte(
   start: Size,
   phase: Size,
   edit rows: [Row],
+  origin: ProofOnly<Int>,
 ) {
+  proved require fits(rate, received, origin, rows.size) and start % rate.period == 0
+  proved require @has_taken(rate, received, origin, rows, start + min(phase, rate.period))
+  claim @has_taken(rate, received, origin, rows, start + min(phase + 1, rate.period))
+
   if phase >= rate.period or start + phase >= rows.size { return }
 
   first = code.memory + 8 * phase
+  proof byte_is_in_phase(rate, received, origin, rows.size, start, phase)
+  rows[start + phase] = @take_eight_steps(rate, received, first)
+}
+
+// `first` is any step that's at the same place in the pattern as the next one.
+inline fn Search.take_eight_steps(
+  edit self,
+  rate: Rate,
+  received: [Confidence],
+  first: Int,
+) -> Row {
+  proved require @is_exact(rate, received) and is_in_phase(rate, received, @steps, first)
+  claim @steps == old @steps + 8 and @is_exact(rate, received)
+
   count = rates.sent_before(rate, first + 8) - rates.sent_before(rate, first)
+  proof counts_in_phase(rate, received, @steps, first, 8)
   heard = received[@used..@used + count]
   var paths = [u8(0); 64]
   for k in 0..64 { paths[k] = u8(4 * k) }
+  spec steps = @steps
   for offset in 0..8 {
-    if offset == 0 or (offset == 4 and rate is :one_half) { @make_room() }
+    invariant @steps == steps and @used == old @used
+    invariant are_exact(rate, received, steps + offset, (offset + 3) % 4, @metrics, @subtracted)
+    invariant offset == 0 or are_at_most(@metrics, highest(rate, steps, offset))
+
+    if offset == 0 or (offset == 4 and rate is :one_half) {
+      @make_room(proof_only(rate), proof_only(received), proof_only(steps + offset))
+    }
+
+    spec top = if offset == 4 and rate is :one_half {
+      ceiling
+    } else {
+      highest(rate, steps, offset)
+    }
+
+    proof room_lasts(rate, steps, offset)
+    prove are_at_most(@metrics, top)
+    proof counts_in_phase(rate, received, steps, first, offset)
+    proof counts_in_phase(rate, received, steps, first, offset + 1)
     at = rates.sent_before(rate, first + offset) - rates.sent_before(rate, first)
     costs = branch_costs(rate, first + offset, offset % 4, heard[at..])
+    proof costs_are_the_models(rate, received, steps, first, offset, heard[at..], costs)
+    spec before = @metrics
+    proof sums_have_room(rate, received, steps + offset, offset % 4, costs, before, top)
     take_step(offset % 4, costs, edit @metrics, edit paths)
+    proof step_is_exact(
+      rate,
+      received,
+      steps + offset,
+      offset % 4,
+      costs,
+      before,
+      @metrics,
+      @subtracted,
+      top,
+    )
 
     // The two bits that have just entered each state are the last two that will leave it.
     if offset == 1 {
@@ -117,24 +219,44 @@ inline fn Search.take_byte(
     }
   }
 
-  rows[start + phase] = paths
   @used += count
+  @steps = proof_only(steps + 8)
+  paths
 }
 
 // The state that a lane has after the step at this turn, from 0 to 3.
 inline fn state_in(lane: Int, turn: Int) -> Int { ((lane * 65) >> (3 - turn)) & 63 }
 
 // Renormalises the metrics if any is over the ceiling, by subtracting the lowest from them all.
-inline fn Search.make_room(edit self) {
+inline fn Search.make_room(
+  edit self,
+  rate: ProofOnly<Rate>,
+  received: ProofOnly<List<Confidence>>,
+  steps: ProofOnly<Int>,
+) {
+  proved require are_exact(rate, received, steps, 3, @metrics, @subtracted)
+  claim are_exact(rate, received, steps, 3, @metrics, @subtracted)
+  claim are_at_most(@metrics, ceiling)
+  claim @steps == old @steps and @used == old @used
+
   if masks.bitmask_x64(k => @metrics[k] > ceiling) != 0 {
     var lowest: u8 = 255
-    for k in 0..64 { lowest = min(lowest, @metrics[k]) }
+    spec var cheapest = 0
+    for k in 0..64 {
+      invariant 0 <= cheapest < 64 and @metrics[cheapest] <= lowest
+      invariant every j in 0..k { lowest <= @metrics[j] }
+
+      spec cheapest = if @metrics[k] <= lowest { k } else { cheapest }
+      lowest = min(lowest, @metrics[k])
+    }
+
+    // No metric is over 165 afterward, which is under the ceiling.
+    prove every k in 0..64 { @metrics[k] <= lowest + 11 * max_confidence } by {
+      spread.metrics_are_close(rate, received, steps, k, cheapest)
+    }
+
     for k in 0..64 { @metrics[k] -%= lowest }
     @subtracted += lowest
-
-    // Changing at most 11 symbols turns the best path into one to any other state, so no metric is
-    // now over 165.
-    if masks.bitmask_x64(k => @metrics[k] > ceiling) != 0 { panic("a path metric could overflow") }
   }
 }
 
@@ -142,8 +264,11 @@ inline fn Search.make_room(edit self) {
 data Costs { first: Row, other: Row }
 
 // Each lane keeps the cheaper of its two ways in, and in a tie, the one whose oldest bit was 1. The
-// sums can't wrap, as `ceiling` explains.
+// sums are proved not to wrap, and only use `+%` so that the vector code has no guards.
 inline fn take_step(turn: Int, costs: Costs, edit metrics: Row, edit paths: Row) {
+  proved require 0 <= turn < 4 and has_room(turn, costs, metrics)
+  claim is_step(turn, costs, old metrics, metrics)
+
   var first = copy metrics, first_paths = copy paths
   var other = [u8(0); 64], other_paths = [u8(0); 64]
   if turn == 0 {
@@ -178,12 +303,17 @@ inline fn first_oldest_bit(lane: Int, turn: Int) -> Int {
 
 // `heard` starts with the step's first symbol that was sent.
 inline fn branch_costs(rate: Rate, step: Int, turn: Int, heard: [Confidence]) -> Costs {
+  proved require 0 <= turn < 4 and 0 <= step < 100 and heard.size >= model.sent_in(rate, step)
+  claim are_costs(rate, step, turn, heard, result, 2)
+
+  proof symbols.pattern_matches(rate, step)
   var first = [u8(0); 64], other = [u8(0); 64], at = 0
   for symbol in 0..2 {
+    invariant symbol == 2 or at == Int(symbol == 1 and model.is_sent(rate, step, 0))
+    invariant are_costs(rate, step, turn, heard, Costs { first, other }, symbol)
+
     if rates.is_sent(rate, 2 * step + symbol) {
-      row = max_confidence + Int(heard[at])
-      for k in 0..64 { first[k] +%= cost_rows[turn][symbol][0][row][k] }
-      for k in 0..64 { other[k] +%= cost_rows[turn][symbol][1][row][k] }
+      cost_table.add(turn, symbol, heard[at], edit first, edit other)
       at += 1
     }
   }
@@ -193,24 +323,67 @@ inline fn branch_costs(rate: Rate, step: Int, turn: Int, heard: [Confidence]) ->
 
 // For each turn and symbol (x or y), and by confidence, the cost of each lane's first way in, and
 // of its other, which sends the opposite symbol.
-type CostRows = [[[[Row; 2 * max_confidence + 1]; 2]; 2]; 4]
-
-const cost_rows: CostRows = make_cost_rows()
-
-fn make_cost_rows() -> CostRows {
-  var rows: CostRows = [[[[[0; 64]; 2 * max_confidence + 1]; 2]; 2]; 4]
-  for turn in 0..4 {
-    for symbol, taps in [code.x_taps, code.y_taps] {
-      for row in 0..=2 * max_confidence {
-        for k in 0..64 {
-          register = 64 * first_oldest_bit(k, turn) + state_in(k, turn)
-          is_one = code.symbol(register, taps)
-          rows[turn][symbol][0][row][k] = soft.cost(is_one, i8(row - max_confidence))
-          rows[turn][symbol][1][row][k] = soft.cost(not is_one, i8(row - max_confidence))
-        }
-      }
-    }
+type CostTable { rows: [[[CostRows; 2]; 2]; 4] }
+  claim every turn in 0..4 {
+    every symbol in 0..2 { are_cost_rows(turn, symbol, @rows[turn][symbol]) }
   }
 
-  rows
+inline fn CostTable.add(
+  self,
+  turn: Int,
+  symbol: Int,
+  confidence: Confidence,
+  edit first: Row,
+  edit other: Row,
+) {
+  proved require 0 <= turn < 4 and 0 <= symbol < 2
+  proved require are_at_most(first, max_confidence) and are_at_most(other, max_confidence)
+  claim every k in 0..64 {
+    first[k] == (old first)[k] + model.penalty(first_symbol(k, turn, symbol), confidence)
+      and other[k] == (old other)[k] + model.penalty(not first_symbol(k, turn, symbol), confidence)
+  }
+
+  row = max_confidence + Int(confidence)
+  for k in 0..64 { first[k] +%= @rows[turn][symbol][0][row][k] }
+  for k in 0..64 { other[k] +%= @rows[turn][symbol][1][row][k] }
+}
+
+type CostRows = [Row; 2 * max_confidence + 1]
+
+const cost_table = CostTable { rows: [turn_rows(0), turn_rows(1), turn_rows(2), turn_rows(3)] }
+
+fn turn_rows(turn: Int) -> [[CostRows; 2]; 2] {
+  require 0 <= turn < 4
+  claim every symbol in 0..2 { are_cost_rows(turn, symbol, result[symbol]) }
+
+  [symbol_rows(turn, 0), symbol_rows(turn, 1)]
+}
+
+fn symbol_rows(turn: Int, symbol: Int) -> [CostRows; 2] {
+  require 0 <= turn < 4, 0 <= symbol < 2
+  claim are_cost_rows(turn, symbol, result)
+
+  taps = if symbol == 0 { code.x_taps } else { code.y_taps }
+  var first: CostRows = [[0; 64]; 2 * max_confidence + 1], other = copy first
+  for row in 0..2 * max_confidence + 1 {
+    invariant every done in 0..row {
+      are_symbol_costs(turn, symbol, done - 15, first[done], other[done], 64)
+    }
+
+    var first_row = [u8(0); 64], other_row = [u8(0); 64]
+    for k in 0..64 {
+      invariant are_symbol_costs(turn, symbol, row - 15, first_row, other_row, k)
+
+      proof lane_matches(k, turn)
+      register = 64 * first_oldest_bit(k, turn) + state_in(k, turn)
+      proof symbols.taps_match(register)
+      is_one = code.symbol(register, taps)
+      first_row[k] = soft.cost(is_one, i8(row - max_confidence))
+      other_row[k] = soft.cost(not is_one, i8(row - max_confidence))
+    }
+
+    (first[row], other[row]) = (first_row, other_row)
+  }
+
+  [first, other]
 }

@@ -1,7 +1,7 @@
 // `make_room` relies on this. The code is linear, so these are also the changes that turn a path to
 // one state into a path to any other.
 test "any state is within 11 symbols of state 0, which leaves its metric under the ceiling" {
-  for state in 0..64 { expect opening_symbols.sum(ones => Int(ones[state])) <= 11 }
+  for state in 0..64 { expect opening.symbols.sum(ones => Int(ones[state])) <= 11 }
   expect 11 * max_confidence <= ceiling
 }
 

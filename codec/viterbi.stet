@@ -4,6 +4,8 @@
 
 import masks
 import cpu/simd512
+import ./model
+import ./proofs/symbols
 import ./rates { Rate }
 import ./soft { Confidence }
 import ./trellis { Row }
@@ -20,13 +22,22 @@ pub fn decode(
   edit frame: [u8],
 ) -> Int {
   require received.size == rates.sent_count(rate, frame.size)
+  claim result == model.metric(rate, received, 8 * frame.size + 6, 0)
 
+  proof symbols.count_matches(rate, 8 * frame.size + 6)
   var search = trellis.open(rate, received), settled = 0, held = 0
   loop {
+    invariant 0 <= settled and 0 <= held and settled + held <= frame.size
+    invariant (settled + held) % stretch == 0
+    invariant search.steps == 6 + 8 * (settled + held) and search.is_exact(rate, received)
+    decreases frame.size - settled - held
+
     // If the paths don't meet, the stretches get longer, so that looking takes linear time in all.
     left = frame.size - settled - held
     count = min(left, max(stretch, held.round_down(stretch)))
     choices.grow_to(held + count, [0; 64])
+    proof symbols.count_grows(rate, search.steps + 8 * count, 8 * frame.size + 6)
+    prove (search.steps - 6) % rate.period == 0 by { cases rate }
     search.advance(rate, received, edit choices[held..held + count])
     held += count
     if count == left { break }
@@ -48,6 +59,7 @@ data Meeting { rows: Size, state: u8 }
 
 // Follows all 64 paths back at once, and returns the latest point where they meet.
 simd fn find_meeting(choices: [Row]) -> Meeting? {
+  claim if result is some(meeting) { meeting.rows < choices.size and meeting.state < 64 }
   claim never allocates
 
   simd512.enable()
