@@ -106,3 +106,51 @@ pub spec fn metric(rate: Rate, received: [Confidence], steps: Int, state: Int) -
     + step_cost(rate, received, steps - 1, state + 64)
   if steps <= 6 { by_zero } else { min(by_zero, by_one) }
 }
+
+// The state before this one on its cheapest path. A tie goes to the one whose oldest bit is 1.
+pub spec fn came_from(rate: Rate, received: [Confidence], steps: Int, state: Int) -> Int {
+  opaque
+
+  claim result == state / 2 or (steps > 6 and result == state / 2 + 32)
+
+  by_zero =
+    metric(rate, received, steps - 1, state / 2) + step_cost(rate, received, steps - 1, state)
+  by_one = metric(rate, received, steps - 1, state / 2 + 32)
+    + step_cost(rate, received, steps - 1, state + 64)
+  if steps > 6 and by_one <= by_zero { state / 2 + 32 } else { state / 2 }
+}
+
+// Follows the cheapest path to a state back to where it was after `earlier` steps.
+pub spec fn traced(
+  rate: Rate,
+  received: [Confidence],
+  steps: Int,
+  state: Int,
+  earlier: Int,
+) -> Int {
+  opaque
+
+  claim if 0 <= state < 64 { 0 <= result < 64 }
+  decreases max(steps - earlier, 0)
+
+  if steps <= earlier { return state }
+  traced(rate, received, steps - 1, came_from(rate, received, steps, state), earlier)
+}
+
+// The byte of the frame that's on that path, and whose last bit is taken in step `end - 1`.
+pub spec fn traced_byte(
+  rate: Rate,
+  received: [Confidence],
+  steps: Int,
+  state: Int,
+  end: Int,
+) -> Int {
+  4 * traced(rate, received, steps, state, end - 2) + traced(rate, received, steps, state, end) % 4
+}
+
+// This is the frame that the plain decoder finds, on the cheapest path that ends in state 0.
+pub spec fn is_decoded(rate: Rate, received: [Confidence], frame: [u8]) -> Bool {
+  every index in 0..frame.size {
+    frame[index] == traced_byte(rate, received, 8 * frame.size + 6, 0, 8 * index + 8)
+  }
+}

@@ -6,7 +6,7 @@
 // rotated, and by one bit less after each step. Every fourth step moves them all, which keeps the
 // other three within 16 bytes, where shuffles are quick. After each four, lane k has state k.
 
-part proofs/lanes
+part proofs/lanes, proofs/choices
 
 import masks
 import cpu/simd512
@@ -102,6 +102,7 @@ fn Opening.new() -> Opening {
 pub simd fn Search.advance(edit self, rate: Rate, received: [Confidence], edit rows: [Row]) {
   proved require @is_ready(rate, received, rows.size)
   claim @steps == old @steps + 8 * rows.size and @is_exact(rate, received)
+  claim are_choices(rate, received, old @steps, rows)
   claim never allocates
 
   simd512.enable()
@@ -119,6 +120,7 @@ pub simd fn Search.advance(edit self, rate: Rate, received: [Confidence], edit r
 inline fn Search.advance_at(edit self, rate: Rate, received: [Confidence], edit rows: [Row]) {
   proved require @is_ready(rate, received, rows.size)
   claim @steps == old @steps + 8 * rows.size and @is_exact(rate, received)
+  claim are_choices(rate, received, old @steps, rows)
 
   var search = copy self
   spec origin = @steps
@@ -169,6 +171,7 @@ inline fn Search.take_eight_steps(
 ) -> Row {
   proved require @is_exact(rate, received) and is_in_phase(rate, received, @steps, first)
   claim @steps == old @steps + 8 and @is_exact(rate, received)
+  claim is_row(rate, received, old @steps, result)
 
   count = rates.sent_before(rate, first + 8) - rates.sent_before(rate, first)
   proof counts_in_phase(rate, received, @steps, first, 8)
@@ -176,9 +179,11 @@ inline fn Search.take_eight_steps(
   var paths = [u8(0); 64]
   for k in 0..64 { paths[k] = u8(4 * k) }
   spec steps = @steps
+  proof paths_begin(rate, received, steps, paths)
   for offset in 0..8 {
     invariant @steps == steps and @used == old @used
     invariant are_exact(rate, received, steps + offset, (offset + 3) % 4, @metrics, @subtracted)
+    invariant are_paths(rate, received, steps, offset, offset >= 2, paths)
     invariant offset == 0 or are_at_most(@metrics, highest(rate, steps, offset))
 
     if offset == 0 or (offset == 4 and rate is :one_half) {
@@ -199,6 +204,7 @@ inline fn Search.take_eight_steps(
     costs = branch_costs(rate, first + offset, offset % 4, heard[at..])
     proof costs_are_the_models(rate, received, steps, first, offset, heard[at..], costs)
     spec before = @metrics
+    spec paths_before = paths
     proof sums_have_room(rate, received, steps + offset, offset % 4, costs, before, top)
     take_step(offset % 4, costs, edit @metrics, edit paths)
     proof step_is_exact(
@@ -213,11 +219,19 @@ inline fn Search.take_eight_steps(
       top,
     )
 
+    proof paths_go_on(
+      rate, received, steps, offset, costs, before, @subtracted, paths_before, paths,
+    )
+
     // The two bits that have just entered each state are the last two that will leave it.
     if offset == 1 {
+      spec unmarked = paths
       for k in 0..64 { paths[k] |= u8(state_in(k, 1) % 4) }
+      proof paths_are_marked(rate, received, steps, unmarked, paths)
     }
   }
+
+  proof paths_end(rate, received, steps, paths)
 
   @used += count
   @steps = proof_only(steps + 8)
@@ -268,6 +282,7 @@ data Costs { first: Row, other: Row }
 inline fn take_step(turn: Int, costs: Costs, edit metrics: Row, edit paths: Row) {
   proved require 0 <= turn < 4 and has_room(turn, costs, metrics)
   claim is_step(turn, costs, old metrics, metrics)
+  claim follows_step(turn, costs, old metrics, old paths, paths)
 
   var first = copy metrics, first_paths = copy paths
   var other = [u8(0); 64], other_paths = [u8(0); 64]
@@ -281,7 +296,22 @@ inline fn take_step(turn: Int, costs: Costs, edit metrics: Row, edit paths: Row)
     for k in 0..64 { other_paths[k] = paths[k ^ (8 >> turn)] }
   }
 
+  prove every k in 0..64 {
+    first[k] == metrics[first_lane(k, turn)]
+      and first_paths[k] == paths[first_lane(k, turn)]
+      and other[k] == metrics[other_lane(k, turn)]
+      and other_paths[k] == paths[other_lane(k, turn)]
+  } by {
+    lane_matches(k, turn)
+  }
+
   for k in 0..64 {
+    invariant every j in 0..k { metrics[j] == cheaper_way(j, turn, costs, old metrics) }
+    invariant every j in 0..k {
+      paths[j] == (old paths)[chosen_lane(j, turn, costs, old metrics)]
+    }
+
+    proof lane_matches(k, turn)
     by_first = first[k] +% costs.first[k]
     by_other = other[k] +% costs.other[k]
     metrics[k] = min(by_first, by_other)

@@ -54,7 +54,11 @@ spec fn Search.has_taken(
   rows: [Row],
   count: Int,
 ) -> Bool {
-  @is_exact(rate, received) and @steps == origin + 8 * min(count, rows.size)
+  @is_exact(rate, received)
+    and @steps == origin + 8 * min(count, rows.size)
+    and every index in 0..min(count, rows.size) {
+      is_row(rate, received, origin + 8 * index, rows[index])
+    }
 }
 
 // The opening
@@ -211,6 +215,7 @@ proof fn lane_matches(lane: Int, turn: Int) {
   require 0 <= lane < 64, 0 <= turn < 4
   claim state_in(lane, turn) == lane_state(lane, turn) by { cases turn }
   claim first_oldest_bit(lane, turn) == Int(first_is_one(lane, turn)) by { cases turn }
+  claim if turn > 0 { lane ^ (8 >> turn) == other_lane(lane, turn) } by { cases turn }
 }
 
 spec fn first_symbol(lane: Int, turn: Int, which: Int) -> Bool {
@@ -349,13 +354,17 @@ spec fn has_room(turn: Int, costs: Costs, metrics: Row) -> Bool {
   }
 }
 
+spec fn cheaper_way(lane: Int, turn: Int, costs: Costs, metrics: Row) -> Int {
+  require 0 <= lane < 64
+
+  min(
+    Int(metrics[first_lane(lane, turn)]) + costs.first[lane],
+    Int(metrics[other_lane(lane, turn)]) + costs.other[lane],
+  )
+}
+
 spec fn is_step(turn: Int, costs: Costs, before: Row, after: Row) -> Bool {
-  every k in 0..64 {
-    after[k] == min(
-      Int(before[first_lane(k, turn)]) + costs.first[k],
-      Int(before[other_lane(k, turn)]) + costs.other[k],
-    )
-  }
+  every k in 0..64 { after[k] == cheaper_way(k, turn, costs, before) }
 }
 
 proof fn sums_have_room(
