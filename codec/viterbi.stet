@@ -2,6 +2,8 @@
 // far enough, the paths to all 64 states nearly always meet, and whichever wins, the frame's bytes
 // before that point are the same. So those are traced back at once, and their choices are dropped.
 
+part proofs/traceback
+
 import masks
 import cpu/simd512
 import ./model
@@ -23,6 +25,7 @@ pub fn decode(
 ) -> Int {
   require received.size == rates.sent_count(rate, frame.size)
   claim result == model.metric(rate, received, 8 * frame.size + 6, 0)
+  claim model.is_decoded(rate, received, frame)
 
   proof symbols.count_matches(rate, 8 * frame.size + 6)
   var search = trellis.open(rate, received), settled = 0, held = 0
@@ -30,6 +33,9 @@ pub fn decode(
     invariant 0 <= settled and 0 <= held and settled + held <= frame.size
     invariant (settled + held) % stretch == 0
     invariant search.steps == 6 + 8 * (settled + held) and search.is_exact(rate, received)
+    invariant held <= choices.size
+      and trellis.are_choices(rate, received, 8 * settled + 6, choices[..held])
+    invariant is_settled(rate, received, frame, settled)
     decreases frame.size - settled - held
 
     // If the paths don't meet, the stretches get longer, so that looking takes linear time in all.
@@ -40,17 +46,25 @@ pub fn decode(
     prove (search.steps - 6) % rate.period == 0 by { cases rate }
     search.advance(rate, received, edit choices[held..held + count])
     held += count
+    prove trellis.are_choices(rate, received, 8 * settled + 6, choices[..held])
     if count == left { break }
 
     if find_meeting(choices[..held]) is some(Meeting { rows, state }) {
+      // The winning path is one of those that meet.
+      proof winner_is_followed(rate, received, frame.size, settled, choices[..held], rows)
+      spec before = frame
       trace_back(choices[..rows], state, edit frame[settled..settled + rows])
+      proof more_is_settled(rate, received, before, frame, settled, choices[..rows])
       choices.copy_items(rows, 0, held - rows)
       settled += rows
       held -= rows
     }
   }
 
+  spec before = frame
   trace_back(choices[..held], 0, edit frame[settled..])
+  proof unfold model.traced(rate, received, 8 * frame.size + 6, 0, 8 * frame.size + 6)
+  proof more_is_settled(rate, received, before, frame, settled, choices[..held])
   search.subtracted + search.metrics[0]
 }
 
@@ -60,12 +74,15 @@ data Meeting { rows: Size, state: u8 }
 // Follows all 64 paths back at once, and returns the latest point where they meet.
 simd fn find_meeting(choices: [Row]) -> Meeting? {
   claim if result is some(meeting) { meeting.rows < choices.size and meeting.state < 64 }
+  claim if result is some(meeting) { all_meet(choices, meeting.rows, meeting.state) }
   claim never allocates
 
   simd512.enable()
   var states = [u8(0); 64]
   for k in 0..64 { states[k] = u8(k) }
   for index in reverse 0..choices.size {
+    invariant every k in 0..64 { states[k] == followed(choices, k, index) }
+
     row = copy choices[index]
     for k in 0..64 { states[k] = row[states[k] % 64] / 4 }
     state = states[0]
@@ -78,10 +95,14 @@ simd fn find_meeting(choices: [Row]) -> Meeting? {
 // Follows the choices back from the state that the path is in after the last row.
 fn trace_back(choices: [Row], last_state: u8, edit bytes: [u8]) {
   require choices.size == bytes.size, last_state < 64
+  claim is_traced(choices, last_state, bytes, 0)
   claim never allocates
 
   var state = last_state
   for index in reverse 0..bytes.size {
+    invariant state == followed(choices, last_state, index)
+    invariant is_traced(choices, last_state, bytes, index)
+
     bytes[index] = choices[index][state]
     state = bytes[index] / 4
   }
