@@ -92,6 +92,36 @@ pub spec fn step_cost(rate: Rate, received: [Confidence], step: Int, register: I
     + penalty(symbol(register, 1), heard(rate, received, step, 1))
 }
 
+// What a frame's path pays in its first steps.
+pub spec fn path_cost(rate: Rate, received: [Confidence], frame: [u8], steps: Int) -> Int {
+  claim result >= 0
+
+  if steps <= 0 { return 0 }
+  path_cost(rate, received, frame, steps - 1)
+    + step_cost(rate, received, steps - 1, register_at(frame, steps - 1))
+}
+
+// What it pays in all, with the six zeros after it. Lower is better.
+pub spec fn score(rate: Rate, received: [Confidence], frame: [u8]) -> Int {
+  path_cost(rate, received, frame, 8 * frame.size + 6)
+}
+
+// The receiver leans the right way, however faintly, on each symbol that this step sends.
+pub spec fn is_step_clean(rate: Rate, received: [Confidence], step: Int, register: Int) -> Bool {
+  every which in 0..2 {
+    confidence = heard(rate, received, step, which)
+    if is_sent(rate, step, which) {
+      confidence != 0 and (confidence > 0) == symbol(register, which)
+    }
+  }
+}
+
+pub spec fn is_clean(rate: Rate, received: [Confidence], frame: [u8]) -> Bool {
+  every step in 0..8 * frame.size + 6 {
+    is_step_clean(rate, received, step, register_at(frame, step))
+  }
+}
+
 // The plain Viterbi decoder's metric: the least that a path pays to be in this state after this
 // many steps. It starts in state 0, so for six steps the bit that leaves the state can only be 0.
 pub spec fn metric(rate: Rate, received: [Confidence], steps: Int, state: Int) -> Int {

@@ -7,6 +7,7 @@ part proofs/traceback
 import masks
 import cpu/simd512
 import ./model
+import ./proofs/best
 import ./proofs/symbols
 import ./rates { Rate }
 import ./soft { Confidence }
@@ -26,6 +27,13 @@ pub fn decode(
   require received.size == rates.sent_count(rate, frame.size)
   claim result == model.metric(rate, received, 8 * frame.size + 6, 0)
   claim model.is_decoded(rate, received, frame)
+  claim every other: List<u8> {
+    if other.size == frame.size {
+      model.score(rate, received, frame) <= model.score(rate, received, other)
+    }
+  } by {
+    best.decoded_scores_best(rate, received, frame, other)
+  }
 
   proof symbols.count_matches(rate, 8 * frame.size + 6)
   var search = trellis.open(rate, received), settled = 0, held = 0

@@ -1,0 +1,194 @@
+// The plain decoder's frame scores best of all, and without noise it's the one that was sent.
+
+import ../model {
+  bit_at, came_from, is_clean, is_decoded, is_step_clean, metric, path_cost, register_at, score,
+  state_after, step_cost, traced,
+}
+import ../rates { Rate }
+import ../soft { Confidence }
+import ./symbols
+
+pub proof fn decoded_scores_best(rate: Rate, received: [Confidence], frame: [u8], other: [u8]) {
+  require is_decoded(rate, received, frame), other.size == frame.size
+  claim score(rate, received, frame) == metric(rate, received, 8 * frame.size + 6, 0)
+  claim score(rate, received, frame) <= score(rate, received, other)
+
+  decoded_pays_metric(rate, received, frame, 8 * frame.size + 6)
+  no_path_pays_less(rate, received, other, 8 * frame.size + 6)
+  unfold state_after(frame, 8 * frame.size + 6)
+  unfold state_after(other, 8 * frame.size + 6)
+}
+
+pub proof fn clean_is_decoded(rate: Rate, received: [Confidence], sent: [u8], frame: [u8]) {
+  require is_clean(rate, received, sent), is_decoded(rate, received, frame), sent.size == frame.size
+  claim frame == sent
+
+  decoded_scores_best(rate, received, frame, sent)
+  clean_is_free(rate, received, sent, 8 * sent.size + 6)
+  free_is_clean(rate, received, sent, frame, 8 * sent.size + 6)
+  prove every index in 0..frame.size { frame[index] == sent[index] } by {
+    byte_has_bits(frame, index)
+    byte_has_bits(sent, index)
+  }
+}
+
+// Each step shifts a bit into the state.
+pub proof fn state_moves_on(frame: [u8], step: Int) {
+  claim state_after(frame, step + 1) == register_at(frame, step) % 64
+  claim if step <= 0 { state_after(frame, step) == 0 }
+  claim if step < 6 { register_at(frame, step) < 64 }
+
+  unfold state_after(frame, step)
+  unfold state_after(frame, step + 1)
+}
+
+pub proof fn byte_has_bits(frame: [u8], index: Int) {
+  require 0 <= index < frame.size
+  claim frame[index]
+    == 4 * state_after(frame, 8 * index + 6)
+      + 2 * Int(bit_at(frame, 8 * index + 6))
+      + Int(bit_at(frame, 8 * index + 7))
+
+  unfold state_after(frame, 8 * index + 6)
+  prove every k in 0..8 {
+    bit_at(frame, 8 * index + k) == ((frame[index] >> (7 - k)) & 1 == 1)
+  }
+}
+
+proof fn no_path_pays_less(rate: Rate, received: [Confidence], frame: [u8], steps: Int) {
+  require steps >= 0
+  claim metric(rate, received, steps, state_after(frame, steps))
+    <= path_cost(rate, received, frame, steps)
+
+  unfold metric(rate, received, steps, state_after(frame, steps))
+  if steps > 0 {
+    no_path_pays_less(rate, received, frame, steps - 1)
+    state_moves_on(frame, steps - 1)
+  }
+}
+
+proof fn traced_steps_back(rate: Rate, received: [Confidence], end: Int, state: Int, steps: Int) {
+  require steps <= end
+  claim traced(rate, received, end, state, steps - 1)
+    == came_from(rate, received, steps, traced(rate, received, end, state, steps))
+  decreases end - steps
+
+  unfold traced(rate, received, end, state, steps)
+  unfold traced(rate, received, end, state, steps - 1)
+  if steps < end {
+    traced_steps_back(rate, received, end - 1, came_from(rate, received, end, state), steps)
+  } else {
+    unfold traced(rate, received, end - 1, came_from(rate, received, end, state), steps - 1)
+  }
+}
+
+// A bit that enters the state is `later` places higher that many steps on.
+proof fn traced_bit_moves_up(rate: Rate, received: [Confidence], end: Int, steps: Int, later: Int) {
+  require 0 <= later <= 6, steps + later <= end
+  claim traced(rate, received, end, 0, steps) % (64 >> later)
+      == traced(rate, received, end, 0, steps + later) >> later by {
+    cases later
+  }
+
+  claim if steps + later <= 6 {
+    traced(rate, received, end, 0, steps) == traced(rate, received, end, 0, steps + later) >> later
+  } by {
+    cases later
+  }
+
+  if later > 0 {
+    traced_bit_moves_up(rate, received, end, steps, later - 1)
+    traced_steps_back(rate, received, end, 0, steps + later)
+  }
+}
+
+proof fn decoded_bit_is_traced(rate: Rate, received: [Confidence], frame: [u8], step: Int) {
+  spec end = 8 * frame.size + 6
+
+  require is_decoded(rate, received, frame), 0 <= step < end
+
+  claim bit_at(frame, step) == (traced(rate, received, end, 0, step + 1) % 2 == 1) by {
+    cases step % 8
+  }
+
+  unfold traced(rate, received, end, 0, end)
+  if step < 8 * frame.size {
+    prove frame[step / 8] == model.traced_byte(rate, received, end, 0, 8 * (step / 8) + 8)
+  }
+
+  traced_bit_moves_up(
+    rate,
+    received,
+    end,
+    step + 1,
+    if step % 8 < 6 { 5 - step % 8 } else { 7 - step % 8 },
+  )
+}
+
+proof fn decoded_pays_metric(rate: Rate, received: [Confidence], frame: [u8], steps: Int) {
+  spec end = 8 * frame.size + 6
+  spec state = traced(rate, received, end, 0, steps)
+
+  require is_decoded(rate, received, frame), 0 <= steps <= end
+
+  claim state_after(frame, steps) == state
+  claim path_cost(rate, received, frame, steps) == metric(rate, received, steps, state)
+
+  unfold metric(rate, received, steps, state)
+  if steps == 0 {
+    state_moves_on(frame, 0)
+    traced_bit_moves_up(rate, received, end, 0, 6)
+  } else {
+    decoded_pays_metric(rate, received, frame, steps - 1)
+    decoded_bit_is_traced(rate, received, frame, steps - 1)
+    state_moves_on(frame, steps - 1)
+    traced_steps_back(rate, received, end, 0, steps)
+    unfold came_from(rate, received, steps, state)
+  }
+}
+
+// Of the two ways out of a state, only the one that was sent is free.
+proof fn only_clean_step_is_free(
+  rate: Rate,
+  received: [Confidence],
+  step: Int,
+  sent: Int,
+  other: Int,
+) {
+  require step >= 0, 0 <= sent < 128, 0 <= other < 128, sent / 2 == other / 2
+  require is_step_clean(rate, received, step, sent)
+  claim (step_cost(rate, received, step, other) == 0) == (other == sent)
+
+  symbols.end_bits_flip_both(sent / 2)
+  symbols.step_sends(rate, step)
+  unfold step_cost(rate, received, step, other)
+}
+
+proof fn clean_is_free(rate: Rate, received: [Confidence], sent: [u8], steps: Int) {
+  require is_clean(rate, received, sent), 0 <= steps <= 8 * sent.size + 6
+  claim path_cost(rate, received, sent, steps) == 0
+
+  if steps > 0 {
+    clean_is_free(rate, received, sent, steps - 1)
+    register = register_at(sent, steps - 1)
+    only_clean_step_is_free(rate, received, steps - 1, register, register)
+  }
+}
+
+proof fn free_is_clean(rate: Rate, received: [Confidence], sent: [u8], frame: [u8], steps: Int) {
+  require is_clean(rate, received, sent), 0 <= steps <= 8 * sent.size + 6
+  require path_cost(rate, received, frame, steps) == 0
+  claim every step in 0..steps { bit_at(frame, step) == bit_at(sent, step) }
+  claim every step in 0..steps + 1 { state_after(frame, step) == state_after(sent, step) }
+
+  if steps == 0 {
+    state_moves_on(frame, 0)
+    state_moves_on(sent, 0)
+  } else {
+    last = steps - 1
+    free_is_clean(rate, received, sent, frame, last)
+    only_clean_step_is_free(rate, received, last, register_at(sent, last), register_at(frame, last))
+    state_moves_on(frame, last)
+    state_moves_on(sent, last)
+  }
+}
