@@ -169,3 +169,24 @@ test "a decoder only allocates for a report that's longer than any before" {
   damaged = with_an_error(encode(:seven_eighths, rng.bytes(1000)))
   expect sim.bytes_allocated(() => { _ = decoder.decode(:seven_eighths, damaged) }) == 0
 }
+
+test "nor does it allocate for a report whose paths don't meet" {
+  rate = each(Rate.all)
+  var decoder = Decoder.new()
+  size = 1500
+  zeros = encode(rate, List.filled(size, u8(0)))
+  other = encode(rate, List.filled(size, u8(0b0101_0101)))
+  _ = decoder.decode(rate, heard(zeros))
+
+  // Only the bits that two reports share are heard, so both cost nothing until near the end.
+  var received = heard(zeros)
+  for index in 0..received.size - 100 {
+    if zeros.is_one(index) != other.is_one(index) { received[index] = 0 }
+  }
+
+  expect sim.bytes_allocated(() => {
+    _ = decoder.decode(rate, received) catch _ {}
+  }) == 0
+
+  expect decoder.choices.size == size + frames.checksum_size
+}

@@ -35,45 +35,83 @@ pub fn decode(
     best.decoded_scores_best(rate, received, frame, other)
   }
 
+  // So this doesn't allocate if the caller has reserved a row for each byte.
+  claim old choices.size <= choices.size <= max(old choices.size, frame.size)
+
   proof symbols.count_matches(rate, 8 * frame.size + 6)
-  var search = trellis.open(rate, received), settled = 0, held = 0
+  var progress = Progress { search: trellis.open(rate, received), settled: 0, held: 0 }
   loop {
-    invariant 0 <= settled and 0 <= held and settled + held <= frame.size
-    invariant (settled + held) % stretch == 0
-    invariant search.steps == 6 + 8 * (settled + held) and search.is_exact(rate, received)
-    invariant held <= choices.size
-      and trellis.are_choices(rate, received, 8 * settled + 6, choices[..held])
-    invariant is_settled(rate, received, frame, settled)
-    decreases frame.size - settled - held
+    invariant progress.is_right(rate, received, choices, frame)
+    invariant old choices.size <= choices.size <= max(old choices.size, frame.size)
+    decreases frame.size - progress.settled - progress.held
 
-    // If the paths don't meet, the stretches get longer, so that looking takes linear time in all.
-    left = frame.size - settled - held
-    count = min(left, max(stretch, held.round_down(stretch)))
-    choices.grow_to(held + count, [0; 64])
-    proof symbols.count_grows(rate, search.steps + 8 * count, 8 * frame.size + 6)
-    prove (search.steps - 6) % rate.period == 0 by { cases rate }
-    search.advance(rate, received, edit choices[held..held + count])
-    held += count
-    prove trellis.are_choices(rate, received, 8 * settled + 6, choices[..held])
-    if count == left { break }
+    choices.grow_to(progress.held + progress.next_count(frame.size), [0; 64])
+    if progress.run(rate, received, edit choices, edit frame) is some(cost) { return cost }
+  }
+}
 
-    if find_meeting(choices[..held]) is some(Meeting { rows, state }) {
+// The frame's first `settled` bytes are known, and the choices are held for the next `held`.
+data Progress { search: trellis.Search, settled: Size, held: Size }
+
+// The size of the next stretch. If the paths don't meet, the stretches get longer, so that looking
+// takes linear time in all.
+inline fn Progress.next_count(self, frame_size: Size) -> Int {
+  min(frame_size - @settled - @held, max(stretch, @held.round_down(stretch)))
+}
+
+// Searches to the frame's end and returns its cost, or stops if it needs more room for choices.
+fn Progress.run(
+  edit self,
+  rate: Rate,
+  received: [Confidence],
+  edit choices: [Row],
+  edit frame: [u8],
+) -> Int? {
+  require @settled + @held <= frame.size
+  proved require @is_right(rate, received, choices, frame)
+  proved require @held + @next_count(frame.size) <= choices.size
+  claim if result is some(cost) {
+    cost == model.metric(rate, received, 8 * frame.size + 6, 0)
+      and model.is_decoded(rate, received, frame)
+  } else {
+    @is_right(rate, received, choices, frame) and @settled + @held > old @settled + old @held
+  }
+
+  claim never allocates
+
+  loop {
+    invariant @settled + @held <= frame.size and @is_right(rate, received, choices, frame)
+    invariant @settled + @held > old @settled + old @held
+      or (@settled == old @settled and @held == old @held)
+    decreases frame.size - @settled - @held
+
+    count = @next_count(frame.size)
+    if @held + count > choices.size { return none }
+
+    proof symbols.count_grows(rate, @search.steps + 8 * count, 8 * frame.size + 6)
+    prove (@search.steps - 6) % rate.period == 0 by { cases rate }
+    @search.advance(rate, received, edit choices[@held..@held + count])
+    @held += count
+    prove trellis.are_choices(rate, received, 8 * @settled + 6, choices[..@held])
+    if @settled + @held == frame.size { break }
+
+    if find_meeting(choices[..@held]) is some(Meeting { rows, state }) {
       // The winning path is one of those that meet.
-      proof winner_is_followed(rate, received, frame.size, settled, choices[..held], rows)
+      proof winner_is_followed(rate, received, frame.size, @settled, choices[..@held], rows)
       spec before = frame
-      trace_back(choices[..rows], state, edit frame[settled..settled + rows])
-      proof more_is_settled(rate, received, before, frame, settled, choices[..rows])
-      choices.copy_items(rows, 0, held - rows)
-      settled += rows
-      held -= rows
+      trace_back(choices[..rows], state, edit frame[@settled..@settled + rows])
+      proof more_is_settled(rate, received, before, frame, @settled, choices[..rows])
+      choices.copy_items(rows, 0, @held - rows)
+      @settled += rows
+      @held -= rows
     }
   }
 
   spec before = frame
-  trace_back(choices[..held], 0, edit frame[settled..])
+  trace_back(choices[..@held], 0, edit frame[@settled..])
   proof unfold model.traced(rate, received, 8 * frame.size + 6, 0, 8 * frame.size + 6)
-  proof more_is_settled(rate, received, before, frame, settled, choices[..held])
-  search.subtracted + search.metrics[0]
+  proof more_is_settled(rate, received, before, frame, @settled, choices[..@held])
+  @search.subtracted + @search.metrics[0]
 }
 
 // Every path is in this state after this many rows.

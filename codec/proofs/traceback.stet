@@ -36,6 +36,24 @@ spec fn is_settled(rate: Rate, received: [Confidence], frame: [u8], count: Int) 
   }
 }
 
+// What's true between two stretches.
+spec fn Progress.is_right(
+  self,
+  rate: Rate,
+  received: [Confidence],
+  choices: [Row],
+  frame: [u8],
+) -> Bool {
+  received.size == model.sent_before(rate, 8 * frame.size + 6)
+    and @settled + @held <= frame.size
+    and (@settled + @held) % stretch == 0
+    and @search.steps == 8 * (@settled + @held) + 6
+    and @search.is_exact(rate, received)
+    and @held <= choices.size
+    and trellis.are_choices(rate, received, 8 * @settled + 6, choices[..@held])
+    and is_settled(rate, received, frame, @settled)
+}
+
 proof fn tracing_in_two_legs(
   rate: Rate,
   received: [Confidence],
