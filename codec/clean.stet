@@ -23,7 +23,9 @@ const inverses: List<Inverse> = Rate.all.map(inverse)
 fn inverse(rate: Rate) -> Inverse {
   var of_state = [u64(0); 64]
   for state in 0..64 { of_state[state] = read_group(rate, state, 0) }
-  Inverse { of_bits: groups.tabulate(bits => read_group(rate, 0, bits)), of_state }
+  var images = [u64(0); 64]
+  for place in 0..64 { images[place] = read_group(rate, 0, u64(1) << place) }
+  Inverse { of_bits: groups.tabulate(images), of_state }
 }
 
 // Works out a group's bytes from its sent bits, each step's bit from the step's first symbol. Both
@@ -73,7 +75,7 @@ pub simd fn read(rate: Rate, received: [Confidence], edit buffer: [u8]) -> Bool 
     heard = received[start..start + window]
     bits = masks.bitmask_x64(k => heard[k] > 0) >> (used - start)
     unknown = masks.bitmask_x64(k => heard[k] == 0)
-    word = groups.look_up(tables.of_bits, bits & wanted) ^ tables.of_state[state]
+    word = tables.of_bits.look_up(bits & wanted) ^ tables.of_state[state]
     if (word >> (8 * frame_bytes)) | unknown != 0 { return false }
 
     buffer.store_le64(done, word)

@@ -2,6 +2,8 @@
 // as a whole number of bytes. The code is linear, so a group can be converted either way by looking
 // up each of its bytes in a table, and XORing what's found.
 
+part proofs/tables
+
 import ./rates { Rate }
 
 pub data Group { frame_bytes: Int where 1 <= it <= 7, sent_bytes: Int where 1 <= it <= 8 }
@@ -15,29 +17,71 @@ pub table group(rate: Rate) -> Group {
   :seven_eighths  => Group { frame_bytes: 7, sent_bytes: 8 }
 }
 
-// What a linear function gives for each value of each byte of a word, lowest byte first.
-pub type Table = [[u64; 256]; 8]
+// What a linear function gives for each value of each byte of a word, lowest byte first. `images`
+// has what it gives for each bit alone.
+pub type Table { rows: [[u64; 256]; 8], pub readonly images: ProofOnly<[u64; 64]> }
+  claim every byte in 0..8 { is_row(@images, byte, @rows[byte], 256) }
 
-pub fn tabulate(linear: fn(u64) -> u64) -> Table {
-  var rows = [[u64(0); 256]; 8]
-  for place in 0..64 {
-    (byte, bit) = (place / 8, 1 << (place % 8))
-    image = linear(u64(1) << place)
-    for below in 0..bit { rows[byte][bit + below] = rows[byte][below] ^ image }
-  }
+// The XOR of the images of the word's lowest `count` bits.
+pub spec fn image(images: [u64; 64], word: u64, count: Int) -> u64 {
+  require count <= 64
 
-  rows
+  if count <= 0 { return 0 }
+  image(images, word, count - 1) ^ if has_bit(word, count - 1) { images[count - 1] } else { 0 }
 }
 
-pub inline fn look_up(rows: Table, word: u64) -> u64 {
-  var image: u64 = 0
-  for byte in 0..8 { image ^= rows[byte][u8.wrap(word >> (8 * byte))] }
-  image
+pub fn tabulate(images: [u64; 64]) -> Table {
+  claim result.images == images
+
+  var rows = [[u64(0); 256]; 8]
+  for byte in 0..8 {
+    invariant every done in 0..byte { is_row(images, done, rows[done], 256) }
+
+    var row = [u64(0); 256]
+    for value in 0..256 {
+      invariant is_row(images, byte, row, value)
+
+      row[value] = byte_image(images, byte, u8(value))
+    }
+
+    rows[byte] = row
+  }
+
+  Table { rows, images: proof_only(images) }
+}
+
+fn byte_image(images: [u64; 64], byte: Int, value: u8) -> u64 {
+  require 0 <= byte < 8
+  claim result == bits_image(images, byte, value, 8)
+
+  var sum: u64 = 0
+  for bit in 0..8 {
+    invariant sum == bits_image(images, byte, value, bit)
+
+    if (value >> bit) & 1 == 1 { sum ^= images[8 * byte + bit] }
+  }
+
+  sum
+}
+
+pub inline fn Table.look_up(self, word: u64) -> u64 {
+  claim result == image(@images, word, 64)
+
+  var sum: u64 = 0
+  for byte in 0..8 {
+    invariant sum == image(@images, word, 8 * byte)
+
+    proof image_of_byte(@images, word, byte, 8)
+    sum ^= @rows[byte][u8.wrap(word >> (8 * byte))]
+  }
+
+  sum
 }
 
 // A word whose low `count` bits are set.
 pub inline fn low_bits(count: Int) -> u64 {
   require 1 <= count <= 64
+  claim every k in 0..64 { has_bit(result, k) == (k < count) }
 
   u64.max_value() >> (64 - count)
 }

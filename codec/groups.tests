@@ -8,5 +8,7 @@ test "a group is whole patterns, and fills its sent bytes" {
 fn scramble(word: u64) -> u64 { word ^ word.rotate_left(13) ^ (word >> 7) }
 
 test "a table gives what its function does" (word: u64) {
-  expect look_up(tabulate(scramble), word) == scramble(word)
+  var images = [u64(0); 64]
+  for place in 0..64 { images[place] = scramble(u64(1) << place) }
+  expect tabulate(images).look_up(word) == scramble(word)
 }

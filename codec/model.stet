@@ -70,6 +70,19 @@ pub spec fn place(rate: Rate, step: Int, which: Int) -> Int {
   sent_before(rate, step) + Int(which == 1 and is_sent(rate, step, 0))
 }
 
+// The sent bits have the symbols of the frame's first steps.
+pub spec fn is_encoded(rate: Rate, frame: [u8], sent: [u8], steps: Int) -> Bool {
+  every step in 0..steps { is_step_encoded(rate, frame, sent, step) }
+}
+
+pub spec fn is_step_encoded(rate: Rate, frame: [u8], sent: [u8], step: Int) -> Bool {
+  every which in 0..2 {
+    if is_sent(rate, step, which) {
+      bit_at(sent, place(rate, step, which)) == symbol(register_at(frame, step), which)
+    }
+  }
+}
+
 // What the receiver believes about a symbol. It knows nothing of one that wasn't sent.
 pub spec fn heard(rate: Rate, received: [Confidence], step: Int, which: Int) -> Int {
   claim -15 <= result <= 15

@@ -51,7 +51,7 @@ pub simd fn open(rate: Rate, received: [Confidence]) -> Search {
     invariant used == model.place(rate, position / 2, position % 2)
     invariant every k in 0..64 { metrics[k] == opening_cost(rate, received, position, k) }
 
-    proof opening_goes_on(rate, received, position)
+    proof symbols.next_place(rate, position, code.memory)
     if rates.is_sent(rate, position) {
       ones = opening.symbols[position]
       confidence = received[used]

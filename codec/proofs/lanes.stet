@@ -88,18 +88,6 @@ spec fn opening_cost(rate: Rate, received: [Confidence], position: Int, state: I
     + model.penalty(opening_symbol(last, state), model.heard(rate, received, last / 2, last % 2))
 }
 
-proof fn opening_goes_on(rate: Rate, received: [Confidence], position: Int) {
-  require 0 <= position < 12
-  claim rates.is_sent(rate, position) == model.is_sent(rate, position / 2, position % 2)
-  claim model.place(rate, (position + 1) / 2, (position + 1) % 2)
-    == model.place(rate, position / 2, position % 2) + Int(rates.is_sent(rate, position))
-  claim model.place(rate, (position + 1) / 2, (position + 1) % 2) <= model.sent_before(rate, 6)
-
-  symbols.pattern_matches(rate, position / 2)
-  symbols.count_grows(rate, position / 2, 6)
-  unfold model.sent_before(rate, position / 2 + 1)
-}
-
 proof fn opening_ends(rate: Rate, received: [Confidence]) {
   claim every k in 0..64 {
     opening_cost(rate, received, 12, k) == model.metric(rate, received, 6, k)

@@ -2,7 +2,7 @@
 // other proofs use.
 
 import ../code { Register }
-import ../model { is_sent, sent_before, sent_in, symbol }
+import ../model { is_sent, place, sent_before, sent_in, symbol }
 import ../rates { Rate }
 
 pub proof fn taps_match(register: Register) {
@@ -68,6 +68,27 @@ pub proof fn count_grows(rate: Rate, step: Int, later: Int) {
     step_sends(rate, step)
     count_grows(rate, step + 1, later)
   }
+}
+
+// A step's symbols are among the bits that are sent before any later step.
+pub proof fn place_is_before(rate: Rate, step: Int, which: Int, later: Int) {
+  require 0 <= step < later, 0 <= which < 2, is_sent(rate, step, which)
+  claim 0 <= place(rate, step, which) < sent_before(rate, later)
+
+  count_grows(rate, step, later)
+}
+
+// For a loop over the symbols x0, y0, x1, y1… of the first `steps` steps.
+pub proof fn next_place(rate: Rate, position: Int, steps: Int) {
+  require 0 <= position < 2 * steps, steps <= 64
+  claim rates.is_sent(rate, position) == is_sent(rate, position / 2, position % 2)
+  claim place(rate, (position + 1) / 2, (position + 1) % 2)
+    == place(rate, position / 2, position % 2) + Int(is_sent(rate, position / 2, position % 2))
+  claim place(rate, (position + 1) / 2, (position + 1) % 2) <= sent_before(rate, steps)
+
+  pattern_matches(rate, position / 2)
+  count_grows(rate, position / 2, steps)
+  unfold sent_before(rate, position / 2 + 1)
 }
 
 // The two ways into a state send opposite symbols, and so do the two ways out.
