@@ -70,12 +70,11 @@ pub proof fn count_grows(rate: Rate, step: Int, later: Int) {
   }
 }
 
-// A step's symbols are among the bits that are sent before any later step.
-pub proof fn place_is_before(rate: Rate, step: Int, which: Int, later: Int) {
-  require 0 <= step < later, 0 <= which < 2, is_sent(rate, step, which)
-  claim 0 <= place(rate, step, which) < sent_before(rate, later)
+pub proof fn count_orders(rate: Rate, a: Int, b: Int) {
+  require a >= 0, b >= 0
+  claim (sent_before(rate, a) < sent_before(rate, b)) == (a < b)
 
-  count_grows(rate, step, later)
+  count_grows(rate, min(a, b), max(a, b))
 }
 
 // For a loop over the symbols x0, y0, x1, y1… of the first `steps` steps.

@@ -92,7 +92,20 @@ pub proof fn xor_has_bit(a: u64, b: u64, index: Int) {
   claim has_bit(a ^ b, index) == (has_bit(a, index) != has_bit(b, index))
 }
 
-pub proof fn symbol_is_a_sum(state: u64, bytes: u64, step: Int, which: Int) {
+pub proof fn shifted_has_bit(word: u64, shift: Int, index: Int) {
+  require 0 <= shift < 64, index >= 0
+  claim has_bit(word >> shift, index) == has_bit(word, shift + index)
+}
+
+pub proof fn later_bits_dont_matter(state: u64, a: u64, b: u64, step: Int) {
+  require every index in 0..step { word_bit(a, index) == word_bit(b, index) }
+  claim state_in(state, a, step) == state_in(state, b, step)
+
+  unfold state_in(state, a, step)
+  unfold state_in(state, b, step)
+}
+
+proof fn symbol_is_a_sum(state: u64, bytes: u64, step: Int, which: Int) {
   claim symbol_in(state, bytes, step, which)
     == ((bit_in(state, bytes, step) != bit_in(state, bytes, step - 2))
       != ((bit_in(state, bytes, step - 3) != bit_in(state, bytes, step - 6))
