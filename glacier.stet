@@ -7,6 +7,8 @@ import ./codec/bits
 import ./codec/clean
 import ./codec/encoder
 import ./codec/frames
+import ./codec/model
+import ./codec/proofs/best
 import ./codec/rates
 import ./codec/soft
 import ./codec/trellis
@@ -75,6 +77,7 @@ pub fn report_size(rate: Rate, bits_sent: Size) -> Size? {
 // Returns the bits to transmit for a report, which may be of any size.
 pub fn encode(rate: Rate, report: [u8]) -> Bits {
   claim result.size == bit_count(rate, report.size)
+  claim model.sends(rate, frames.seal(report), result)
 
   encoder.encode(rate, frames.seal(report))
 }
@@ -87,7 +90,7 @@ pub type Decoder { choices: List<trellis.Row>, frame: List<u8> }
 pub fn Decoder.new() -> Decoder { Decoder { choices: [], frame: [] } }
 
 // Recovers a report from the receiver's confidence in each bit that was sent for it. The result
-// borrows the decoder's buffer.
+// borrows the decoder's buffer. What's proved of it is in proved.stet.
 pub fn Decoder.decode(edit self, rate: Rate, received: [Confidence]) -> edit [u8] fails Refusal {
   size = @recover(rate, received)
   @frame[..size]
@@ -95,9 +98,13 @@ pub fn Decoder.decode(edit self, rate: Rate, received: [Confidence]) -> edit [u8
 
 // Leaves the report at the front of `frame`, and returns its size.
 fn Decoder.recover(edit self, rate: Rate, received: [Confidence]) -> Size fails Refusal {
-  claim if succeeds { frames.is_intact(@frame[..result + frames.checksum_size]) }
   claim if succeeds { result == report_size(rate, received.size) }
   claim (fails :wrong_length) == (report_size(rate, received.size) is none)
+  claim if report_size(rate, received.size) is some(size) {
+    @frame.size >= size + frames.checksum_size
+      and model.is_decoded(rate, received, @frame[..size + frames.checksum_size])
+      and succeeds == frames.is_intact(@frame[..size + frames.checksum_size])
+  }
 
   size = report_size(rate, received.size) else fail :wrong_length
   frame_size = size + frames.checksum_size
@@ -106,7 +113,9 @@ fn Decoder.recover(edit self, rate: Rate, received: [Confidence]) -> Size fails 
   // There's room for the worst case, in which no two paths meet. The search seldom touches more
   // than the first 20 KB, and the rest takes no real memory until it does.
   @choices.reserve_exact(max(frame_size - @choices.size, 0))
-  if not clean.read(rate, received, edit @frame[..frame_size + clean.slack]) {
+  if clean.read(rate, received, edit @frame[..frame_size + clean.slack]) {
+    proof best.clean_is_decoded(rate, received, @frame[..frame_size])
+  } else {
     _ = viterbi.decode(rate, received, edit @choices, edit @frame[..frame_size])
   }
 

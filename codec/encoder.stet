@@ -77,7 +77,7 @@ fn encode_group(rate: Rate, word: u64) -> u64 {
 // Encodes the frame's bits, highest first, and then the zeros that lead back to state 0.
 pub fn encode(rate: Rate, frame: [u8]) -> Bits {
   claim result.size == rates.sent_count(rate, frame.size)
-  claim model.is_encoded(rate, frame, result.bytes, 8 * frame.size + 6)
+  claim model.sends(rate, frame, result)
 
   size = rates.sent_count(rate, frame.size)
   Group { frame_bytes, sent_bytes } = group(rate)

@@ -22,3 +22,9 @@ pub fn is_intact(frame: [u8]) -> Bool {
   end = frame.size - checksum_size
   end >= 0 and frame[end..] == checksum(frame[..end])
 }
+
+// A frame passes just if it's what its report would be sent as.
+pub proof fn intact_is_sealed(frame: [u8]) {
+  require frame.size >= checksum_size
+  claim is_intact(frame) == (seal(frame[..frame.size - checksum_size]) == frame)
+}

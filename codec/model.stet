@@ -3,6 +3,7 @@
 //
 // Each step makes two symbols, x and y, and `which` is 0 for x and 1 for y.
 
+import ./bits { Bits }
 import ./rates { Rate }
 import ./soft { Confidence }
 
@@ -81,6 +82,12 @@ pub spec fn is_step_encoded(rate: Rate, frame: [u8], sent: [u8], step: Int) -> B
       bit_at(sent, place(rate, step, which)) == symbol(register_at(frame, step), which)
     }
   }
+}
+
+// These are all the bits for a frame and the six zeros after it.
+pub spec fn sends(rate: Rate, frame: [u8], sent: Bits) -> Bool {
+  steps = 8 * frame.size + 6
+  sent.size == sent_before(rate, steps) and is_encoded(rate, frame, sent.bytes, steps)
 }
 
 // What the receiver believes about a symbol. It knows nothing of one that wasn't sent.
@@ -196,4 +203,17 @@ pub spec fn is_decoded(rate: Rate, received: [Confidence], frame: [u8]) -> Bool 
   every index in 0..frame.size {
     frame[index] == traced_byte(rate, received, 8 * frame.size + 6, 0, 8 * index + 8)
   }
+}
+
+// The receiver leans the right way, however faintly, on every bit.
+pub spec fn is_noiseless(sent: Bits, received: [Confidence]) -> Bool {
+  received.size == sent.size and every index in 0..sent.size {
+    received[index] != 0 and (received[index] > 0) == bit_at(sent.bytes, index)
+  }
+}
+
+// The sum of the receiver's confidences against the first `count` of these bits.
+pub spec fn misfit(sent: Bits, received: [Confidence], count: Int) -> Int {
+  if not 0 < count <= received.size { return 0 }
+  misfit(sent, received, count - 1) + penalty(bit_at(sent.bytes, count - 1), received[count - 1])
 }

@@ -19,7 +19,7 @@ pub proof fn decoded_scores_best(rate: Rate, received: [Confidence], frame: [u8]
   unfold state_after(other, 8 * frame.size + 6)
 }
 
-pub proof fn clean_is_decoded(rate: Rate, received: [Confidence], sent: [u8], frame: [u8]) {
+proof fn only_clean_is_decoded(rate: Rate, received: [Confidence], sent: [u8], frame: [u8]) {
   require is_clean(rate, received, sent), is_decoded(rate, received, frame), sent.size == frame.size
   claim frame == sent
 
@@ -30,6 +30,16 @@ pub proof fn clean_is_decoded(rate: Rate, received: [Confidence], sent: [u8], fr
     byte_has_bits(frame, index)
     byte_has_bits(sent, index)
   }
+}
+
+pub proof fn clean_is_decoded(rate: Rate, received: [Confidence], sent: [u8]) {
+  require is_clean(rate, received, sent)
+  claim is_decoded(rate, received, sent)
+
+  frame = range_list(0, sent.size)
+    .map(index => u8.wrap(model.traced_byte(rate, received, 8 * sent.size + 6, 0, 8 * index + 8)))
+  prove frame.size == sent.size and is_decoded(rate, received, frame)
+  only_clean_is_decoded(rate, received, sent, frame)
 }
 
 // Each step shifts a bit into the state.
