@@ -103,7 +103,9 @@ fn Decoder.recover(edit self, rate: Rate, received: [Confidence]) -> Size fails 
   claim if report_size(rate, received.size) is some(size) {
     @frame.size >= size + frames.checksum_size
       and model.is_decoded(rate, received, @frame[..size + frames.checksum_size])
-      and succeeds == frames.is_intact(@frame[..size + frames.checksum_size])
+      and succeeds
+        == (frames.is_intact(@frame[..size + frames.checksum_size])
+          and not model.is_silent(received))
   }
 
   size = report_size(rate, received.size) else fail :wrong_length
@@ -120,5 +122,8 @@ fn Decoder.recover(edit self, rate: Rate, received: [Confidence]) -> Size fails 
   }
 
   if not frames.is_intact(@frame[..frame_size]) { fail :bad_checksum }
+
+  // Silence decodes to all ones, which is the right checksum for a report of 1,490,414,806 bytes.
+  if received.all(heard => heard == 0) { fail :bad_checksum }
   size
 }

@@ -12,10 +12,14 @@ pub fn decode(edit decoder: Decoder, rate: Rate, received: [Confidence]) -> List
   claim (fails :wrong_length) == (report_size(rate, received.size) is none)
   claim if succeeds { result.size == report_size(rate, received.size) }
 
-  // It returns a report just when the plain decoder finds that report, and its right checksum.
+  claim if model.is_silent(received) { fails }
+
+  // Otherwise it returns a report just when the plain decoder finds that report, and its right
+  // checksum.
   claim if succeeds { model.is_decoded(rate, received, frames.seal(result)) }
   claim every report: List<u8> {
     if bit_count(rate, report.size) == received.size
+        and not model.is_silent(received)
         and model.is_decoded(rate, received, frames.seal(report)) {
       succeeds and result == report
     }
@@ -45,6 +49,7 @@ pub fn round_trip(
   })
 
   proof sending.noiseless_is_clean(rate, received, frames.seal(report), sent)
+  prove received[0] != 0
   proof best.clean_is_decoded(rate, received, frames.seal(report))
   decode(edit decoder, rate, received)
 }

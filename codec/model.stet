@@ -212,6 +212,10 @@ pub spec fn is_noiseless(sent: Bits, received: [Confidence]) -> Bool {
   }
 }
 
+pub spec fn is_silent(received: [Confidence]) -> Bool {
+  every confidence in received { confidence == 0 }
+}
+
 // The sum of the receiver's confidences against the first `count` of these bits.
 pub spec fn misfit(sent: Bits, received: [Confidence], count: Int) -> Int {
   if not 0 < count <= received.size { return 0 }
