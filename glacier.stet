@@ -3,6 +3,8 @@
 
 pub module
 
+must only panic explicitly
+
 import ./codec/bits
 import ./codec/clean
 import ./codec/encoder
@@ -98,6 +100,7 @@ pub fn Decoder.decode(edit self, rate: Rate, received: [Confidence]) -> edit [u8
 
 // Leaves the report at the front of `frame`, and returns its size.
 fn Decoder.recover(edit self, rate: Rate, received: [Confidence]) -> Size fails Refusal {
+  claim if succeeds { result <= @frame.size }
   claim if succeeds { result == report_size(rate, received.size) }
   claim (fails :wrong_length) == (report_size(rate, received.size) is none)
   claim if report_size(rate, received.size) is some(size) {

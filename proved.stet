@@ -11,6 +11,8 @@ import ./glacier { Confidence, Decoder, Rate, Refusal, bit_count, encode, report
 pub fn decode(edit decoder: Decoder, rate: Rate, received: [Confidence]) -> List<u8> fails Refusal {
   claim (fails :wrong_length) == (report_size(rate, received.size) is none)
   claim if succeeds { result.size == report_size(rate, received.size) }
+  claim never panics
+  claim terminates
 
   claim if model.is_silent(received) { fails }
 
@@ -84,4 +86,11 @@ pub fn agree(edit one: Decoder, edit another: Decoder, rate: Rate, received: [Co
 
   second = decode(edit another, rate, received) catch _ { return false }
   first == second
+}
+
+pub fn encoding_returns(rate: Rate, report: [u8]) -> glacier.Bits {
+  claim never panics
+  claim terminates
+
+  encode(rate, report)
 }

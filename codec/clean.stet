@@ -131,7 +131,7 @@ pub simd fn read(rate: Rate, received: [Confidence], edit buffer: [u8]) -> Bool 
 
     proof window_has_signs(received, start, used, 8 * sent_bytes, ones, unknown, wanted)
     spec before = buffer
-    buffer.store_le64(done, word)
+    groups.store(edit buffer, done, word)
     proof store_keeps_the_rest(rate, received, before, buffer, done, state, word)
     proof group_is_clean(rate, received, buffer, done, used, end, state, bits, word)
     proof words.next_group_start(rate, done, used / 8)

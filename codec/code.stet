@@ -18,7 +18,11 @@ pub fn symbol(register: Register, taps: Register) -> Bool {
 }
 
 // The number of steps that encode a frame of this many bytes.
-pub fn step_count(frame_size: Int) -> Int { 8 * frame_size + memory }
+pub fn step_count(frame_size: Int) -> Int {
+  require 0 <= frame_size <= 1 << 57
+
+  8 * frame_size + memory
+}
 
 // Either symbol alone reveals the newest bit, so a step loses nothing if only one is sent.
 pub proof fn newest_bit_flips_both_symbols(register: Register) {

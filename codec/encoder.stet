@@ -129,7 +129,7 @@ inline fn store_group(
   claim model.is_encoded(rate, frame, bytes, 8 * start + words.group_steps(rate))
 
   sent = tables.look_up(rate, word)
-  bytes.store_le64(to, sent)
+  groups.store(edit bytes, to, sent)
   proof earlier_steps_stay(rate, frame, old bytes, bytes, 8 * start, to)
   proof words.stored_bits(bytes, to, sent)
   proof group_is_encoded(rate, frame, bytes, start, to, word, sent)

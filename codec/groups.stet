@@ -85,3 +85,12 @@ pub inline fn low_bits(count: Int) -> u64 {
 
   u64.max_value() >> (64 - count)
 }
+
+// This is `store_le64`, with claims that spare its callers' proofs the arithmetic.
+pub inline fn store(edit bytes: [u8], at: Int, word: u64) {
+  require 0 <= at, at + 8 <= bytes.size
+  claim every k in 0..at { bytes[k] == (old bytes)[k] }
+  claim every k in 0..8 { bytes[at + k] == u8.wrap(word >> (8 * k)) }
+
+  bytes.store_le64(at, word)
+}

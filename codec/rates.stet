@@ -24,10 +24,16 @@ pub inline fn is_sent(rate: Rate, position: Int) -> Bool {
 
 // The number of bits that are sent before this step. Each step sends one symbol, and the first of
 // each period sends both.
-pub inline fn sent_before(rate: Rate, step: Int) -> Int { step + step.ceil_div(rate.period) }
+pub inline fn sent_before(rate: Rate, step: Int) -> Int {
+  require 0 <= step <= 1 << 61
+
+  step + step.ceil_div(rate.period)
+}
 
 // The number of bits that are sent for a frame of this many bytes.
 pub fn sent_count(rate: Rate, frame_size: Int) -> Int {
+  require 0 <= frame_size <= 1 << 57
+
   sent_before(rate, code.step_count(frame_size))
 }
 

@@ -226,7 +226,7 @@ inline fn Search.take_eight_steps(
     // The two bits that have just entered each state are the last two that will leave it.
     if offset == 1 {
       spec unmarked = paths
-      for k in 0..64 { paths[k] |= u8(state_in(k, 1) % 4) }
+      mark(edit paths)
       proof paths_are_marked(rate, received, steps, unmarked, paths)
     }
   }
@@ -236,6 +236,13 @@ inline fn Search.take_eight_steps(
   @used += count
   @steps = proof_only(steps + 8)
   paths
+}
+
+// Adds each lane's two newest bits to its path, after the step at turn 1.
+inline fn mark(edit paths: Row) {
+  claim every k in 0..64 { paths[k] == (old paths)[k] | u8(state_in(k, 1) % 4) }
+
+  for k in 0..64 { paths[k] |= u8(state_in(k, 1) % 4) }
 }
 
 // The state that a lane has after the step at this turn, from 0 to 3.
@@ -248,7 +255,7 @@ inline fn Search.make_room(
   received: ProofOnly<List<Confidence>>,
   steps: ProofOnly<Int>,
 ) {
-  proved require are_exact(rate, received, steps, 3, @metrics, @subtracted)
+  proved require steps <= 1 << 56 and are_exact(rate, received, steps, 3, @metrics, @subtracted)
   claim are_exact(rate, received, steps, 3, @metrics, @subtracted)
   claim are_at_most(@metrics, ceiling)
   claim @steps == old @steps and @used == old @used

@@ -41,6 +41,7 @@ pub fn decode(
   proof symbols.count_matches(rate, 8 * frame.size + 6)
   var progress = Progress { search: trellis.open(rate, received), settled: 0, held: 0 }
   loop {
+    invariant progress.settled + progress.held <= frame.size
     invariant progress.is_right(rate, received, choices, frame)
     invariant old choices.size <= choices.size <= max(old choices.size, frame.size)
     decreases frame.size - progress.settled - progress.held
@@ -69,13 +70,15 @@ fn Progress.run(
 ) -> Int? {
   require @settled + @held <= frame.size
   proved require @is_right(rate, received, choices, frame)
-  proved require @held + @next_count(frame.size) <= choices.size
+  require @held + @next_count(frame.size) <= choices.size
   claim if result is some(cost) {
     cost == model.metric(rate, received, 8 * frame.size + 6, 0)
       and model.is_decoded(rate, received, frame)
   } else {
-    @is_right(rate, received, choices, frame) and @settled + @held > old @settled + old @held
+    @is_right(rate, received, choices, frame)
   }
+
+  claim result is not none or old @settled + old @held < @settled + @held <= frame.size
 
   claim never allocates
 
