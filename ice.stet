@@ -5,6 +5,8 @@
 
 pub module
 
+must only panic explicitly
+
 import cpu/simd512
 import ./glacier { Bits, Confidence }
 import ./link/fading { Chord }
@@ -41,7 +43,10 @@ pub fn Channel.new(site: Site, seed: Int) -> Channel {
 }
 
 // Moves the probe along with the ice, as happens between reports.
-pub fn Channel.drift(edit self, metres: NonNegative) { @drifted_m += metres }
+pub fn Channel.drift(edit self, metres: NonNegative) { @drifted_m = finite(@drifted_m + metres) }
+
+// A probe stops at the largest distance that a float holds, where nothing is heard of it.
+inline fn finite(place: F64) -> NonNegative { NonNegative.of(place) else F64.max_value() }
 
 // Es/N0 where the probe is now.
 pub fn Channel.snr_db(self) -> F64 { fading.snr_db(@site, @drifted_m) }
@@ -67,6 +72,8 @@ pub simd fn Channel.transmit(edit self, sent: Bits, edit received: List<Confiden
       // This takes a second pass if a batch of noise ends inside the block.
       var done: Size = 0
       while done < count {
+        decreases count - done
+
         part = min(count - done, @noise.ready())
         edit heard = received[start + done..start + done + noise.window]
         if not receiver.estimate(scales[block], bits >> done, @noise.upcoming(), edit heard) {
@@ -93,6 +100,6 @@ inline fn Channel.drift_through(edit self, bit_count: Size) -> fading.Row {
     place += F64((bit_count - block * steady_bits).clamp(0, steady_bits)) * @site.drift_m_per_bit
   }
 
-  @drifted_m = place
+  @drifted_m = finite(place)
   places
 }

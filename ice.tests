@@ -152,3 +152,18 @@ test "an outlandish site is heard as by the plain link" {
   )
   expect_plain_answers(site, 1, [0, 1, 63, 64, 65, 700, 2000], 0.0)
 }
+
+test "a probe that drifts past the largest float stops there, and isn't heard" {
+  var channel = Channel.new(Site { drift_m_per_bit: 1e308 }, 1), received = List<Confidence>()
+  if each(true, false) {
+    channel.drift(1e308)
+    channel.drift(1e308)
+  } else {
+    channel.transmit(zeros(100), edit received)
+    expect received[64..].all(it => it == 0)
+  }
+
+  expect channel.drifted_m == F64.max_value()
+  channel.transmit(zeros(100), edit received)
+  expect received == List<Confidence>.filled(800, 0)
+}

@@ -30,7 +30,7 @@ pub type Noise {
   next_batch: Lanes,
   // How many of the next batch's draws went into this one's last sample.
   borrowed: Size,
-}
+} where used <= count <= batch_size
 
 pub fn Noise.new(seed: Int) -> Noise {
   rng = random.new(seed)
@@ -46,6 +46,8 @@ pub fn Noise.new(seed: Int) -> Noise {
 
 // Makes more estimates if there are none, and returns how many are ready.
 pub inline fn Noise.ready(edit self) -> Size {
+  claim result == @count - @used and result > 0
+
   if @used == @count { @refill() }
   @count - @used
 }
@@ -53,7 +55,11 @@ pub inline fn Noise.ready(edit self) -> Size {
 // The next `window` estimates. Any beyond those that are ready mean nothing.
 pub inline fn Noise.upcoming(self) -> [F32] { @estimates[@used..@used + window] }
 
-pub inline fn Noise.skip(edit self, count: Size) { @used += count }
+pub inline fn Noise.skip(edit self, count: Size) {
+  require count <= @count - @used
+
+  @used += count
+}
 
 // A generator whose `normal` gives the exact values of the upcoming noise. This takes microseconds.
 pub fn Noise.exact(self) -> Rng {
@@ -66,6 +72,8 @@ pub fn Noise.exact(self) -> Rng {
 type Marks = [u8; batch_size / 8]
 
 simd fn Noise.refill(edit self) {
+  claim @used < @count
+
   simd512.enable()
   simd.enable_gathers()
 
@@ -82,8 +90,12 @@ simd fn Noise.refill(edit self) {
   // Draws before `from` have been dealt with, and have made `count` samples.
   var from = @borrowed, count = 0
   for first in 0..index_count by 16 {
+    invariant 0 <= count <= min(from, batch_size)
+
     verdicts = judge(trail, @estimates, indexes[first..first + 16])
     for k in 0..min(16, index_count - first) {
+      invariant 0 <= count <= min(from, batch_size)
+
       index = Int(indexes[first + k])
       if index < from { continue }
 
@@ -101,6 +113,7 @@ simd fn Noise.refill(edit self) {
 
   rest = max(batch_size - from, 0)
   move_forward(edit @estimates, gap + batch_size - rest, count, rest)
+  if count + rest == 0 { panic("a batch of draws has at least one sample") }
   (@used, @count, @borrowed) = (0, count + rest, max(from - batch_size, 0))
 }
 
@@ -157,22 +170,42 @@ inline fn riffle(rows: [[u32; 16]; lanes]) -> [[u32; 16]; lanes] {
 // Lists the marked draws, and returns their number. Four are written for each word whether it has
 // them or not, since a loop's end would be mispredicted.
 inline fn list_marks(marks: Marks, edit indexes: [u16; batch_size + 16]) -> Size {
+  claim result <= batch_size
+  claim every i in 0..result { indexes[i] < batch_size }
+
   var count = 0
   for word in 0..batch_size / 64 {
+    invariant 0 <= count <= 64 * word
+    invariant every i in 0..count { indexes[i] < batch_size }
+
     var left = marks.load_le64(8 * word), at = count
     count += left.count_ones()
     loop {
+      invariant 0 <= at <= count and left.count_ones() == count - at
+      invariant every i in 0..at { indexes[i] < batch_size }
+      decreases count - at
+
       for k in 0..4 {
+        invariant left.count_ones() == max(count - at - k, 0)
+        invariant every i in 0..min(at + k, count) { indexes[i] < batch_size }
+
+        proof clearing_drops_one(left)
         indexes[at + k] = u16(64 * word + masks.first_set_bit(left))
         left = masks.clear_first_set_bit(left)
       }
 
+      proof clearing_drops_one(left)
       if left == 0 { break }
       at += 4
     }
   }
 
   count
+}
+
+proof fn clearing_drops_one(mask: u64) {
+  claim (mask == 0) == (mask.count_ones() == 0)
+  claim masks.clear_first_set_bit(mask).count_ones() == max(mask.count_ones() - 1, 0)
 }
 
 inline fn judge(trail: Trail, points: Buffer, indexes: [u16]) -> [ziggurat.Verdict; 16] {
@@ -197,14 +230,17 @@ inline fn short_at(trail: Trail, index: u32) -> u32 {
 
 // Returns the sample that starts at this draw, and how many draws it takes.
 fn exact_sample(trail: Trail, index: Size) -> (F32, Size) {
-  var rng = xoshiro.rng_at(trail, index), follower = copy rng, draws = 0
+  require index < batch_size
+  claim 1 <= result.1 <= batch_size
+
+  var rng = xoshiro.rng_at(trail, index), follower = copy rng
   sample = rng.normal()
-  while follower.stand_in() != rng.stand_in() {
+  for draws in 1..=batch_size {
     _ = follower.next()
-    draws += 1
+    if follower.stand_in() == rng.stand_in() { return (F32(sample), draws) }
   }
 
-  (F32(sample), draws)
+  panic("a sample takes fewer draws than a whole batch has")
 }
 
 inline fn move_forward(edit buffer: Buffer, from: Size, to: Size, count: Size) {

@@ -83,6 +83,8 @@ pub inline fn jump(trail: Trail) -> Lanes {
 
 // A generator whose next draw is the one at this index in the batch.
 pub fn rng_at(trail: Trail, index: Size) -> Rng {
+  require index < batch_size
+
   (step, k) = (index % run_size, index / run_size)
   rng_of(state_from(trail[step][k], trail[step + 1][k], trail[step + 2][k], trail[step + 3][k]))
 }

@@ -36,8 +36,8 @@ fn pack_layers() -> [i32; 256] {
   var packed = [i32(0); 256]
   for n in 0..256 {
     core = (256.0 * layers.widths[n + 1] / layers.widths[n] - 0.001).to_int_clamped(0, 255)
-    width = ((F64(1 << 29) * layers.widths[n] - F64(core)) / 256.0).round().to_int()
-      else panic("a width is finite")
+    width = ((F64(1 << 29) * layers.widths[n] - F64(core)) / 256.0).round().to_int(0, (1 << 23) - 1)
+      else panic("a layer is less than 4 wide")
     packed[n] = i32(256 * width + core)
   }
 
