@@ -51,7 +51,6 @@ pub fn round_trip(
   })
 
   proof sending.noiseless_is_clean(rate, received, frames.seal(report), sent)
-  prove received[0] != 0
   proof best.clean_is_decoded(rate, received, frames.seal(report))
   decode(edit decoder, rate, received)
 }
@@ -88,6 +87,7 @@ pub fn agree(edit one: Decoder, edit another: Decoder, rate: Rate, received: [Co
   first == second
 }
 
+// Any report can be encoded. That the bits are the model's is claimed on `encode` itself.
 pub fn encoding_returns(rate: Rate, report: [u8]) -> glacier.Bits {
   claim never panics
   claim terminates

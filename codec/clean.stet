@@ -43,8 +43,6 @@ fn inverse(rate: Rate) -> Inverse {
 
   var images = [u64(0); 64], of_state = [u64(0); 64]
   for k in 0..64 {
-    invariant are_read(rate, images, of_state, k)
-
     images[k] = read_group(rate, 0, u64(1) << k)
     of_state[k] = read_group(rate, u64(k), 0)
   }
@@ -68,10 +66,8 @@ fn read_group(rate: Rate, first_state: State, bits: u64) -> u64 {
 
   steps = 8 * group(rate).frame_bytes
   var word: u64 = 0, state = Int(first_state)
-  proof reading_begins(rate, first_state, bits)
   for step in 0..steps {
     invariant 0 <= state < 64 and state == words.state_in(first_state, word, step)
-    invariant is_read_up_to(rate, first_state, bits, word, step)
 
     proof step_fits(rate, step)
     used = rates.sent_before(rate, step)
@@ -92,7 +88,6 @@ fn read_group(rate: Rate, first_state: State, bits: u64) -> u64 {
     state = register % 64
   }
 
-  proof unfold is_read(rate, first_state, bits, word)
   word
 }
 
@@ -144,7 +139,6 @@ pub simd fn read(rate: Rate, received: [Confidence], edit buffer: [u8]) -> Bool 
       return word >> (8 * (buffer.size - slack - done)) == 0
     }
 
-    proof next_state_is_read(state, word, buffer, done, frame_bytes)
     state = (word >> (8 * frame_bytes - 8)) & 63
     done += frame_bytes
   }

@@ -28,11 +28,7 @@ fn table_for(rate: Rate) -> Table {
   claim are_images(rate, result.images, 64)
 
   var images = [u64(0); 64]
-  for place in 0..64 {
-    invariant are_images(rate, images, place)
-
-    images[place] = encode_group(rate, u64(1) << place)
-  }
+  for place in 0..64 { images[place] = encode_group(rate, u64(1) << place) }
 
   groups.tabulate(images)
 }
@@ -82,7 +78,6 @@ pub fn encode(rate: Rate, frame: [u8]) -> Bits {
   size = rates.sent_count(rate, frame.size)
   Group { frame_bytes, sent_bytes } = group(rate)
   proof symbols.count_matches(rate, 8 * frame.size + 6)
-  proof words.group_is_whole(rate)
 
   // The bytes past a group don't matter, but leaving them out keeps their rows out of the cache.
   wanted = groups.low_bits(8 + 8 * frame_bytes)
@@ -95,8 +90,9 @@ pub fn encode(rate: Rate, frame: [u8]) -> Bits {
   store_group(rate, first, edit bytes, 0, proof_only(frame), proof_only(0))
   var to = sent_bytes, from = frame_bytes - 1
   while from < frame.size {
-    invariant bytes.size == size.ceil_div(8) + 7 and from >= 0
     invariant words.is_group_start(rate, from + 1, to)
+
+    // Every step before this group has its bits in place.
     invariant model.is_encoded(rate, frame, bytes, 8 * (from + 1))
 
     proof symbols.count_grows(rate, 8 * (from + 1), 8 * frame.size + 6)

@@ -35,14 +35,8 @@ pub fn tabulate(images: [u64; 64]) -> Table {
 
   var rows = [[u64(0); 256]; 8]
   for byte in 0..8 {
-    invariant every done in 0..byte { is_row(images, done, rows[done], 256) }
-
     var row = [u64(0); 256]
-    for value in 0..256 {
-      invariant is_row(images, byte, row, value)
-
-      row[value] = byte_image(images, byte, u8(value))
-    }
+    for value in 0..256 { row[value] = byte_image(images, byte, u8(value)) }
 
     rows[byte] = row
   }

@@ -46,7 +46,6 @@ pub simd fn open(rate: Rate, received: [Confidence]) -> Search {
 
   simd512.enable()
   var metrics = [u8(0); 64], used = 0
-  proof symbols.count_matches(rate, code.memory)
   for position in 0..2 * code.memory {
     invariant used == model.place(rate, position / 2, position % 2)
     invariant every k in 0..64 { metrics[k] == opening_cost(rate, received, position, k) }
@@ -75,10 +74,6 @@ const opening = Opening.new()
 fn Opening.new() -> Opening {
   var rows = [[u8(0); 64]; 2 * code.memory]
   for position in 0..2 * code.memory {
-    invariant every done in 0..position {
-      every k in 0..64 { (rows[done][k] == 1) == opening_symbol(done, k) }
-    }
-
     taps = if position % 2 == 0 { code.x_taps } else { code.y_taps }
     var ones = [u8(0); 64]
     for state in 0..64 {
@@ -125,8 +120,6 @@ inline fn Search.advance_at(edit self, rate: Rate, received: [Confidence], edit 
   var search = copy self
   spec origin = @steps
   for start in 0..rows.size by rate.period {
-    invariant search.has_taken(rate, received, origin, rows, start)
-
     // The pattern is back where it began after `period` bytes, which is at most 7. They're written
     // out because a loop over them isn't unrolled.
     search.take_byte(rate, received, start, 0, edit rows, proof_only(origin))
@@ -158,7 +151,6 @@ inline fn Search.take_byte(
   if phase >= rate.period or start + phase >= rows.size { return }
 
   first = code.memory + 8 * phase
-  proof byte_is_in_phase(rate, received, origin, rows.size, start, phase)
   rows[start + phase] = @take_eight_steps(rate, received, first)
 }
 
@@ -181,9 +173,9 @@ inline fn Search.take_eight_steps(
   spec steps = @steps
   proof paths_begin(rate, received, steps, paths)
   for offset in 0..8 {
-    invariant @steps == steps and @used == old @used
+    // Each lane has the plain decoder's metric for its state, and the start of that state's path.
     invariant are_exact(rate, received, steps + offset, (offset + 3) % 4, @metrics, @subtracted)
-    invariant are_paths(rate, received, steps, offset, offset >= 2, paths)
+      and are_paths(rate, received, steps, offset, offset >= 2, paths)
     invariant offset == 0 or are_at_most(@metrics, highest(rate, steps, offset))
 
     if offset == 0 or (offset == 4 and rate is :one_half) {
@@ -199,12 +191,13 @@ inline fn Search.take_eight_steps(
     proof room_lasts(rate, steps, offset)
     prove are_at_most(@metrics, top)
     proof counts_in_phase(rate, received, steps, first, offset)
-    proof counts_in_phase(rate, received, steps, first, offset + 1)
     at = rates.sent_before(rate, first + offset) - rates.sent_before(rate, first)
     costs = branch_costs(rate, first + offset, offset % 4, heard[at..])
     proof costs_are_the_models(rate, received, steps, first, offset, heard[at..], costs)
     spec before = @metrics
     spec paths_before = paths
+
+    // No metric is over `top`, which leaves room for the most that this step can add.
     proof sums_have_room(rate, received, steps + offset, offset % 4, costs, before, top)
     take_step(offset % 4, costs, edit @metrics, edit paths)
     proof step_is_exact(
@@ -230,8 +223,6 @@ inline fn Search.take_eight_steps(
       proof paths_are_marked(rate, received, steps, unmarked, paths)
     }
   }
-
-  proof paths_end(rate, received, steps, paths)
 
   @used += count
   @steps = proof_only(steps + 8)
@@ -303,20 +294,8 @@ inline fn take_step(turn: Int, costs: Costs, edit metrics: Row, edit paths: Row)
     for k in 0..64 { other_paths[k] = paths[k ^ (8 >> turn)] }
   }
 
-  prove every k in 0..64 {
-    first[k] == metrics[first_lane(k, turn)]
-      and first_paths[k] == paths[first_lane(k, turn)]
-      and other[k] == metrics[other_lane(k, turn)]
-      and other_paths[k] == paths[other_lane(k, turn)]
-  } by {
-    lane_matches(k, turn)
-  }
-
   for k in 0..64 {
     invariant every j in 0..k { metrics[j] == cheaper_way(j, turn, costs, old metrics) }
-    invariant every j in 0..k {
-      paths[j] == (old paths)[chosen_lane(j, turn, costs, old metrics)]
-    }
 
     proof lane_matches(k, turn)
     by_first = first[k] +% costs.first[k]
@@ -403,10 +382,6 @@ fn symbol_rows(turn: Int, symbol: Int) -> [CostRows; 2] {
   taps = if symbol == 0 { code.x_taps } else { code.y_taps }
   var first: CostRows = [[0; 64]; 2 * max_confidence + 1], other = copy first
   for row in 0..2 * max_confidence + 1 {
-    invariant every done in 0..row {
-      are_symbol_costs(turn, symbol, done - 15, first[done], other[done], 64)
-    }
-
     var first_row = [u8(0); 64], other_row = [u8(0); 64]
     for k in 0..64 {
       invariant are_symbol_costs(turn, symbol, row - 15, first_row, other_row, k)

@@ -41,9 +41,8 @@ pub fn decode(
   proof symbols.count_matches(rate, 8 * frame.size + 6)
   var progress = Progress { search: trellis.open(rate, received), settled: 0, held: 0 }
   loop {
-    invariant progress.settled + progress.held <= frame.size
+    // The settled bytes and the held choices are the plain decoder's.
     invariant progress.is_right(rate, received, choices, frame)
-    invariant old choices.size <= choices.size <= max(old choices.size, frame.size)
     decreases frame.size - progress.settled - progress.held
 
     choices.grow_to(progress.held + progress.next_count(frame.size), [0; 64])
@@ -84,18 +83,13 @@ fn Progress.run(
 
   loop {
     invariant @settled + @held <= frame.size and @is_right(rate, received, choices, frame)
-    invariant @settled + @held > old @settled + old @held
-      or (@settled == old @settled and @held == old @held)
     decreases frame.size - @settled - @held
 
     count = @next_count(frame.size)
     if @held + count > choices.size { return none }
 
-    proof symbols.count_grows(rate, @search.steps + 8 * count, 8 * frame.size + 6)
-    prove (@search.steps - 6) % rate.period == 0 by { cases rate }
     @search.advance(rate, received, edit choices[@held..@held + count])
     @held += count
-    prove trellis.are_choices(rate, received, 8 * @settled + 6, choices[..@held])
     if @settled + @held == frame.size { break }
 
     if find_meeting(choices[..@held]) is some(Meeting { rows, state }) {
@@ -112,7 +106,6 @@ fn Progress.run(
 
   spec before = frame
   trace_back(choices[..@held], 0, edit frame[@settled..])
-  proof unfold model.traced(rate, received, 8 * frame.size + 6, 0, 8 * frame.size + 6)
   proof more_is_settled(rate, received, before, frame, @settled, choices[..@held])
   @search.subtracted + @search.metrics[0]
 }
@@ -150,7 +143,6 @@ fn trace_back(choices: [Row], last_state: u8, edit bytes: [u8]) {
   var state = last_state
   for index in reverse 0..bytes.size {
     invariant state == followed(choices, last_state, index)
-    invariant is_traced(choices, last_state, bytes, index)
 
     bytes[index] = choices[index][state]
     state = bytes[index] / 4

@@ -94,8 +94,6 @@ simd fn Noise.refill(edit self) {
 
     verdicts = judge(trail, @estimates, indexes[first..first + 16])
     for k in 0..min(16, index_count - first) {
-      invariant 0 <= count <= min(from, batch_size)
-
       index = Int(indexes[first + k])
       if index < from { continue }
 
@@ -182,7 +180,6 @@ inline fn list_marks(marks: Marks, edit indexes: [u16; batch_size + 16]) -> Size
     count += left.count_ones()
     loop {
       invariant 0 <= at <= count and left.count_ones() == count - at
-      invariant every i in 0..at { indexes[i] < batch_size }
       decreases count - at
 
       for k in 0..4 {

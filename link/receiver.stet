@@ -72,8 +72,6 @@ pub inline fn estimate(scale: Scale, bits: u64, samples: [F32], edit heard: [Con
     invariant every j in 0..16 * row { fractions[j % 16] <= fraction_of(values[j]) }
 
     for k in 0..16 {
-      invariant every j in 0..16 * row + k { fractions[j % 16] <= fraction_of(values[j]) }
-
       fractions[k] = min(fractions[k], fraction_of(values[16 * row + k]))
     }
   }

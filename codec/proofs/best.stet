@@ -15,8 +15,6 @@ pub proof fn decoded_scores_best(rate: Rate, received: [Confidence], frame: [u8]
 
   decoded_pays_metric(rate, received, frame, 8 * frame.size + 6)
   no_path_pays_less(rate, received, other, 8 * frame.size + 6)
-  unfold state_after(frame, 8 * frame.size + 6)
-  unfold state_after(other, 8 * frame.size + 6)
 }
 
 proof fn only_clean_is_decoded(rate: Rate, received: [Confidence], sent: [u8], frame: [u8]) {
@@ -38,18 +36,7 @@ pub proof fn clean_is_decoded(rate: Rate, received: [Confidence], sent: [u8]) {
 
   frame = range_list(0, sent.size)
     .map(index => u8.wrap(model.traced_byte(rate, received, 8 * sent.size + 6, 0, 8 * index + 8)))
-  prove frame.size == sent.size and is_decoded(rate, received, frame)
   only_clean_is_decoded(rate, received, sent, frame)
-}
-
-// Each step shifts a bit into the state.
-pub proof fn state_moves_on(frame: [u8], step: Int) {
-  claim state_after(frame, step + 1) == register_at(frame, step) % 64
-  claim if step <= 0 { state_after(frame, step) == 0 }
-  claim if step < 6 { register_at(frame, step) < 64 }
-
-  unfold state_after(frame, step)
-  unfold state_after(frame, step + 1)
 }
 
 pub proof fn byte_has_bits(frame: [u8], index: Int) {
@@ -58,11 +45,6 @@ pub proof fn byte_has_bits(frame: [u8], index: Int) {
     == 4 * state_after(frame, 8 * index + 6)
       + 2 * Int(bit_at(frame, 8 * index + 6))
       + Int(bit_at(frame, 8 * index + 7))
-
-  unfold state_after(frame, 8 * index + 6)
-  prove every k in 0..8 {
-    bit_at(frame, 8 * index + k) == ((frame[index] >> (7 - k)) & 1 == 1)
-  }
 }
 
 proof fn no_path_pays_less(rate: Rate, received: [Confidence], frame: [u8], steps: Int) {
@@ -70,11 +52,7 @@ proof fn no_path_pays_less(rate: Rate, received: [Confidence], frame: [u8], step
   claim metric(rate, received, steps, state_after(frame, steps))
     <= path_cost(rate, received, frame, steps)
 
-  unfold metric(rate, received, steps, state_after(frame, steps))
-  if steps > 0 {
-    no_path_pays_less(rate, received, frame, steps - 1)
-    state_moves_on(frame, steps - 1)
-  }
+  if steps > 0 { no_path_pays_less(rate, received, frame, steps - 1) }
 }
 
 proof fn traced_steps_back(rate: Rate, received: [Confidence], end: Int, state: Int, steps: Int) {
@@ -83,12 +61,8 @@ proof fn traced_steps_back(rate: Rate, received: [Confidence], end: Int, state: 
     == came_from(rate, received, steps, traced(rate, received, end, state, steps))
   decreases end - steps
 
-  unfold traced(rate, received, end, state, steps)
-  unfold traced(rate, received, end, state, steps - 1)
   if steps < end {
     traced_steps_back(rate, received, end - 1, came_from(rate, received, end, state), steps)
-  } else {
-    unfold traced(rate, received, end - 1, came_from(rate, received, end, state), steps - 1)
   }
 }
 
@@ -102,8 +76,6 @@ proof fn traced_bit_moves_up(rate: Rate, received: [Confidence], end: Int, steps
 
   claim if steps + later <= 6 {
     traced(rate, received, end, 0, steps) == traced(rate, received, end, 0, steps + later) >> later
-  } by {
-    cases later
   }
 
   if later > 0 {
@@ -121,7 +93,6 @@ proof fn decoded_bit_is_traced(rate: Rate, received: [Confidence], frame: [u8], 
     cases step % 8
   }
 
-  unfold traced(rate, received, end, 0, end)
   if step < 8 * frame.size {
     prove frame[step / 8] == model.traced_byte(rate, received, end, 0, 8 * (step / 8) + 8)
   }
@@ -144,16 +115,12 @@ proof fn decoded_pays_metric(rate: Rate, received: [Confidence], frame: [u8], st
   claim state_after(frame, steps) == state
   claim path_cost(rate, received, frame, steps) == metric(rate, received, steps, state)
 
-  unfold metric(rate, received, steps, state)
   if steps == 0 {
-    state_moves_on(frame, 0)
     traced_bit_moves_up(rate, received, end, 0, 6)
   } else {
     decoded_pays_metric(rate, received, frame, steps - 1)
     decoded_bit_is_traced(rate, received, frame, steps - 1)
-    state_moves_on(frame, steps - 1)
     traced_steps_back(rate, received, end, 0, steps)
-    unfold came_from(rate, received, steps, state)
   }
 }
 
@@ -170,19 +137,13 @@ proof fn only_clean_step_is_free(
   claim (step_cost(rate, received, step, other) == 0) == (other == sent)
 
   symbols.end_bits_flip_both(sent / 2)
-  symbols.step_sends(rate, step)
-  unfold step_cost(rate, received, step, other)
 }
 
 proof fn clean_is_free(rate: Rate, received: [Confidence], sent: [u8], steps: Int) {
   require is_clean(rate, received, sent), 0 <= steps <= 8 * sent.size + 6
   claim path_cost(rate, received, sent, steps) == 0
 
-  if steps > 0 {
-    clean_is_free(rate, received, sent, steps - 1)
-    register = register_at(sent, steps - 1)
-    only_clean_step_is_free(rate, received, steps - 1, register, register)
-  }
+  if steps > 0 { clean_is_free(rate, received, sent, steps - 1) }
 }
 
 proof fn free_is_clean(rate: Rate, received: [Confidence], sent: [u8], frame: [u8], steps: Int) {
@@ -191,14 +152,9 @@ proof fn free_is_clean(rate: Rate, received: [Confidence], sent: [u8], frame: [u
   claim every step in 0..steps { bit_at(frame, step) == bit_at(sent, step) }
   claim every step in 0..steps + 1 { state_after(frame, step) == state_after(sent, step) }
 
-  if steps == 0 {
-    state_moves_on(frame, 0)
-    state_moves_on(sent, 0)
-  } else {
+  if steps > 0 {
     last = steps - 1
     free_is_clean(rate, received, sent, frame, last)
     only_clean_step_is_free(rate, received, last, register_at(sent, last), register_at(frame, last))
-    state_moves_on(frame, last)
-    state_moves_on(sent, last)
   }
 }

@@ -71,10 +71,6 @@ spec fn follows_step(turn: Int, costs: Costs, metrics: Row, before: Row, after: 
 proof fn paths_begin(rate: Rate, received: [Confidence], steps: Int, paths: Row) {
   require every k in 0..64 { paths[k] == 4 * k }
   claim are_paths(rate, received, steps, 0, false, paths)
-
-  prove every k in 0..64 { model.traced(rate, received, steps, k, steps) == k } by {
-    unfold model.traced(rate, received, steps, k, steps)
-  }
 }
 
 proof fn paths_go_on(
@@ -98,21 +94,11 @@ proof fn paths_go_on(
 
   claim are_paths(rate, received, steps, offset + 1, offset >= 2, after)
 
-  unfold are_paths(rate, received, steps, offset, offset >= 2, before)
-  unfold are_paths(rate, received, steps, offset + 1, offset >= 2, after)
   prove every k in 0..64 {
     lane_state(chosen_lane(k, turn, costs, metrics), (offset + 3) % 4)
       == model.came_from(rate, received, step + 1, lane_state(k, turn))
   } by {
     lanes_line_up(k, turn)
-    unfold model.came_from(rate, received, step + 1, lane_state(k, turn))
-  }
-
-  prove every k in 0..64 {
-    after[k] == path_so_far(rate, received, steps, offset + 1, offset >= 2, lane_state(k, turn))
-  } by {
-    unfold model.traced(rate, received, step + 1, lane_state(k, turn), steps)
-    unfold model.traced(rate, received, step + 1, lane_state(k, turn), steps + 2)
   }
 }
 
@@ -120,23 +106,4 @@ proof fn paths_are_marked(rate: Rate, received: [Confidence], steps: Int, before
   require are_paths(rate, received, steps, 2, false, before)
   require every k in 0..64 { after[k] == before[k] | u8(state_in(k, 1) % 4) }
   claim are_paths(rate, received, steps, 2, true, after)
-
-  unfold are_paths(rate, received, steps, 2, false, before)
-  unfold are_paths(rate, received, steps, 2, true, after)
-  prove every k in 0..64 {
-    after[k] == path_so_far(rate, received, steps, 2, true, lane_state(k, 1))
-  } by {
-    lane_matches(k, 1)
-    prove before[k] % 4 == 0
-    prove after[k] == before[k] + lane_state(k, 1) % 4
-    unfold model.traced(rate, received, steps + 2, lane_state(k, 1), steps + 2)
-  }
-}
-
-proof fn paths_end(rate: Rate, received: [Confidence], steps: Int, paths: Row) {
-  require are_paths(rate, received, steps, 8, true, paths)
-  claim is_row(rate, received, steps, paths)
-
-  unfold are_paths(rate, received, steps, 8, true, paths)
-  unfold is_row(rate, received, steps, paths)
 }

@@ -36,11 +36,7 @@ spec fn has_symbols(rate: Rate, word: u64, sent: u64, position: Int) -> Bool {
 
 proof fn register_is_read(word: u64, step: Int) {
   require 0 <= step < 56
-  claim (word.swap_bytes() >> (55 - step)) & 127 == words.register_in(word, word >> 8, step) by {
-    cases step
-  }
-
-  unfold words.state_in(word, word >> 8, step)
+  claim (word.swap_bytes() >> (55 - step)) & 127 == words.register_in(word, word >> 8, step)
 }
 
 proof fn one_more_symbol(rate: Rate, word: u64, before: u64, sent: u64, position: Int) {
@@ -58,9 +54,7 @@ proof fn one_more_symbol(rate: Rate, word: u64, before: u64, sent: u64, position
 
   claim has_symbols(rate, word, sent, position + 1)
 
-  words.group_is_whole(rate)
   symbols.next_place(rate, position, words.group_steps(rate))
-  unfold words.symbol_in(word, word >> 8, step, which)
   if is_one {
     prove every index in 0..64 {
       words.word_bit(sent, index) == (words.word_bit(before, index) or index == used)
@@ -74,7 +68,6 @@ proof fn all_symbols(rate: Rate, word: u64, sent: u64) {
   require has_symbols(rate, word, sent, 2 * words.group_steps(rate))
   claim is_group_sent(rate, word, sent)
 
-  unfold is_group_sent(rate, word, sent)
   prove every step in 0..words.group_steps(rate) {
     has_symbol(rate, word, sent, 2 * step / 2, 2 * step % 2)
       and has_symbol(rate, word, sent, (2 * step + 1) / 2, (2 * step + 1) % 2)
@@ -95,19 +88,15 @@ proof fn one_symbol_is_linear(
   require has_symbol(rate, a, sent_a, step, which), has_symbol(rate, b, sent_b, step, which)
   claim has_symbol(rate, a ^ b, sent_a ^ sent_b, step, which)
 
-  at = model.place(rate, step, which)
   prove (a ^ b) >> 8 == (a >> 8) ^ (b >> 8)
+
   words.symbol_is_linear(a, a >> 8, b, b >> 8, step, which)
-  words.xor_has_bit(sent_a, sent_b, 8 * (at / 8) + 7 - at % 8)
 }
 
 proof fn sending_is_linear(rate: Rate, a: u64, sent_a: u64, b: u64, sent_b: u64) {
   require is_group_sent(rate, a, sent_a), is_group_sent(rate, b, sent_b)
   claim is_group_sent(rate, a ^ b, sent_a ^ sent_b)
 
-  unfold is_group_sent(rate, a, sent_a)
-  unfold is_group_sent(rate, b, sent_b)
-  unfold is_group_sent(rate, a ^ b, sent_a ^ sent_b)
   prove every step in 0..words.group_steps(rate) {
     every which in 0..2 { has_symbol(rate, a ^ b, sent_a ^ sent_b, step, which) }
   } by {
@@ -120,10 +109,7 @@ proof fn image_is_sent(rate: Rate, images: [u64; 64], word: u64, count: Int) {
   require are_images(rate, images, 64), 0 <= count <= 64
   claim is_group_sent(rate, words.low_part(word, count), groups.image(images, word, count))
 
-  if count == 0 {
-    prove is_group_sent(rate, u64(1) << 0, images[0])
-    sending_is_linear(rate, 1, images[0], 1, images[0])
-  } else {
+  if count > 0 {
     last = count - 1
     image_is_sent(rate, images, word, last)
     words.low_part_grows(word, last)
@@ -153,9 +139,7 @@ proof fn word_is_the_frames(rate: Rate, frame: [u8], from: Int, loaded: u64, wan
     at = index + 8
     prove words.bit_in(word, word >> 8, index) == words.word_bit(word, at) by { cases index }
     prove has_bit(wanted, 8 * (at / 8) + 7 - at % 8)
-    prove words.word_bit(word, at) == words.word_bit(loaded, at)
     words.byte_has_word_bit(loaded, at)
-    prove u8.wrap(loaded >> (8 * (at / 8))) == (frame.get(from + at / 8) else 0)
   }
 }
 
@@ -166,14 +150,6 @@ proof fn first_word_is_the_frames(rate: Rate, frame: [u8], loaded: u64, wanted: 
   require every k in 0..64 { has_bit(wanted, k) == (k < 8 + words.group_steps(rate)) }
 
   claim words.are_frame_bits(word, word >> 8, frame, 0, words.group_steps(rate))
-
-  prove every k in 1..8 {
-    u8.wrap((loaded <<% 8) >> (8 * k)) == u8.wrap(loaded >> (8 * (k - 1)))
-  } by {
-    cases k
-  }
-
-  word_is_the_frames(rate, frame, -1, loaded <<% 8, wanted)
 }
 
 proof fn earlier_steps_stay(
@@ -187,11 +163,6 @@ proof fn earlier_steps_stay(
   require model.is_encoded(rate, frame, before, steps), model.sent_before(rate, steps) <= 8 * count
   require count <= before.size, count <= after.size, every k in 0..count { after[k] == before[k] }
   claim model.is_encoded(rate, frame, after, steps)
-
-  prove every step in 0..steps { model.is_step_encoded(rate, frame, after, step) } by {
-    symbols.count_grows(rate, step, steps)
-    prove model.is_step_encoded(rate, frame, before, step)
-  }
 }
 
 proof fn group_is_encoded(

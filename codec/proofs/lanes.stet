@@ -101,14 +101,7 @@ proof fn opening_is_metric(rate: Rate, received: [Confidence], steps: Int, state
   claim opening_cost(rate, received, 2 * steps, state)
     == model.metric(rate, received, steps, opening_register(steps - 1, state))
 
-  unfold model.metric(rate, received, steps, opening_register(steps - 1, state))
-  if steps > 0 {
-    opening_is_metric(rate, received, steps - 1, state)
-    unfold opening_cost(rate, received, 2 * steps, state) 2
-    unfold model.step_cost(rate, received, steps - 1, opening_register(steps - 1, state))
-    unfold model.metric(rate, received, 0, opening_register(-1, state))
-    unfold model.metric(rate, received, 0, opening_register(0, state) / 2)
-  }
+  if steps > 0 { opening_is_metric(rate, received, steps - 1, state) }
 }
 
 // The pattern
@@ -118,21 +111,6 @@ spec fn is_in_phase(rate: Rate, received: [Confidence], steps: Int, first: Int) 
   0 <= first <= min(steps, 60)
     and (steps - first) % rate.period == 0
     and model.sent_before(rate, steps + 8) <= received.size
-}
-
-proof fn byte_is_in_phase(
-  rate: Rate,
-  received: [Confidence],
-  origin: Int,
-  count: Int,
-  start: Int,
-  phase: Int,
-) {
-  require fits(rate, received, origin, count), start >= 0, start % rate.period == 0
-  require 0 <= phase < rate.period, start + phase < count
-  claim is_in_phase(rate, received, origin + 8 * (start + phase), 6 + 8 * phase) by { cases rate }
-
-  symbols.count_grows(rate, origin + 8 * (start + phase) + 8, origin + 8 * count)
 }
 
 proof fn counts_in_phase(rate: Rate, received: [Confidence], steps: Int, first: Int, offset: Int) {
@@ -149,10 +127,6 @@ proof fn counts_in_phase(rate: Rate, received: [Confidence], steps: Int, first: 
   symbols.count_matches(rate, first + offset)
   symbols.pattern_repeats(rate, steps - first, first)
   symbols.pattern_repeats(rate, steps - first, first + offset)
-  symbols.count_grows(rate, steps, steps + offset)
-  symbols.count_grows(rate, steps + offset, steps + 8)
-  symbols.count_grows(rate, 0, steps + 8)
-  unfold model.sent_before(rate, steps + offset + 1)
 }
 
 // Room in a byte
@@ -173,11 +147,9 @@ proof fn room_lasts(rate: Rate, steps: Int, offset: Int) {
 
   claim highest(rate, steps, 0) == ceiling
   claim highest(rate, steps, offset + 1) == top + 15 * (model.sent_in(rate, steps + offset) - 1)
-  claim highest(rate, steps, offset + 1) + 15 < 255 by { cases rate }
+  claim highest(rate, steps, offset + 1) + 15 < 255
 
-  unfold highest(rate, steps, 0)
   unfold highest(rate, steps, offset)
-  unfold highest(rate, steps, offset + 1)
   unfold model.sent_before(rate, steps + offset + 1)
   symbols.count_is(rate, steps)
   symbols.count_is(rate, steps + 4)
@@ -201,9 +173,9 @@ spec fn first_is_one(lane: Int, turn: Int) -> Bool {
 
 proof fn lane_matches(lane: Int, turn: Int) {
   require 0 <= lane < 64, 0 <= turn < 4
-  claim state_in(lane, turn) == lane_state(lane, turn) by { cases turn }
-  claim first_oldest_bit(lane, turn) == Int(first_is_one(lane, turn)) by { cases turn }
-  claim if turn > 0 { lane ^ (8 >> turn) == other_lane(lane, turn) } by { cases turn }
+  claim state_in(lane, turn) == lane_state(lane, turn)
+  claim first_oldest_bit(lane, turn) == Int(first_is_one(lane, turn))
+  claim if turn > 0 { lane ^ (8 >> turn) == other_lane(lane, turn) }
 }
 
 spec fn first_symbol(lane: Int, turn: Int, which: Int) -> Bool {
@@ -289,15 +261,11 @@ proof fn costs_are_the_models(
 
   symbols.pattern_repeats(rate, steps - first, first + offset)
   symbols.count_grows(rate, step, steps + 8)
-  prove heard_in(rate, first + offset, heard, 0) == model.heard(rate, received, step, 0)
-  prove heard_in(rate, first + offset, heard, 1) == model.heard(rate, received, step, 1)
   prove every k in 0..64 {
     costs.first[k] == model.step_cost(rate, received, step, first_register(k, offset % 4))
       and costs.other[k] == model.step_cost(rate, received, step, other_register(k, offset % 4))
   } by {
     symbols.end_bits_flip_both(lane_state(k, offset % 4))
-    unfold model.step_cost(rate, received, step, first_register(k, offset % 4))
-    unfold model.step_cost(rate, received, step, other_register(k, offset % 4))
   }
 }
 
@@ -329,9 +297,7 @@ proof fn lanes_line_up(lane: Int, turn: Int) {
     cases turn, lane
   }
 
-  claim lane_state(other_lane(lane, turn), (turn + 3) % 4) == other_register(lane, turn) / 2 by {
-    cases turn, lane
-  }
+  claim lane_state(other_lane(lane, turn), (turn + 3) % 4) == other_register(lane, turn) / 2
 }
 
 // Every sum of a step fits in a byte, with 1 to spare for breaking a tie.
@@ -390,7 +356,6 @@ proof fn step_is_exact(
     subtracted + after[k] == model.metric(rate, received, step + 1, lane_state(k, turn))
   } by {
     lanes_line_up(k, turn)
-    unfold model.metric(rate, received, step + 1, lane_state(k, turn))
   }
 
   prove every k in 0..64 { after[k] <= top + 15 * (model.sent_in(rate, step) - 1) } by {

@@ -53,14 +53,6 @@ spec fn is_read_up_to(rate: Rate, state: u64, bits: u64, word: u64, count: Int) 
     and every place in check_place(rate, count)..64 { not has_bit(word, place) }
 }
 
-proof fn reading_begins(rate: Rate, state: State, bits: u64) {
-  claim is_read_up_to(rate, state, bits, 0, 0)
-  claim words.state_in(state, 0, 0) == state
-
-  zero_has_no_bits()
-  unfold words.state_in(state, 0, 0)
-}
-
 proof fn step_fits(rate: Rate, step: Int) {
   require 0 <= step < words.group_steps(rate)
   claim rates.is_sent(rate, 2 * step) == model.is_sent(rate, step, 0)
@@ -72,12 +64,6 @@ proof fn step_fits(rate: Rate, step: Int) {
   claim check_place(rate, step + 1) <= 8 * group(rate).sent_bytes
 
   words.group_is_whole(rate)
-  symbols.pattern_matches(rate, step)
-  symbols.count_matches(rate, step)
-  symbols.step_sends(rate, step)
-  symbols.count_grows(rate, 0, step)
-  symbols.count_grows(rate, step + 1, words.group_steps(rate))
-  unfold model.sent_before(rate, step + 1)
 }
 
 proof fn one_more_step(
@@ -111,9 +97,8 @@ proof fn one_more_step(
   claim words.state_in(state, word, step + 1) == register % 64
 
   step_fits(rate, step)
-  prove step ^ 7 == 8 * (step / 8) + 7 - step % 8 by { cases step }
+  prove step ^ 7 == 8 * (step / 8) + 7 - step % 8
   set_bit_if(before, step ^ 7, is_one)
-  if disagrees { set_bit_if(with_bit, check, true) }
   prove every place in 0..64 {
     has_bit(word, place)
       == (has_bit(before, place)
@@ -128,24 +113,14 @@ proof fn one_more_step(
   prove every done in 0..step { is_step_read(rate, state, bits, word, done) } by {
     step_fits(rate, done)
     symbols.count_grows(rate, done + 1, step)
-    words.later_bits_dont_matter(state, before, word, done)
-    words.later_bits_dont_matter(state, before, word, done + 1)
     prove is_step_read(rate, state, bits, before, done)
     prove words.register_in(state, word, done) == words.register_in(state, before, done)
-    unfold words.symbol_in(state, word, done, 0)
-    unfold words.symbol_in(state, word, done, 1)
     unfold words.symbol_in(state, before, done, 0)
     unfold words.symbol_in(state, before, done, 1)
   }
 
   words.later_bits_dont_matter(state, before, word, step)
-  prove words.register_in(state, word, step) == register
   symbols.end_bits_flip_both(register / 2)
-  unfold words.symbol_in(state, word, step, 0)
-  unfold words.symbol_in(state, word, step, 1)
-  prove is_step_read(rate, state, bits, word, step)
-  unfold words.state_in(state, word, step)
-  unfold words.state_in(state, word, step + 1)
 }
 
 // Looking a group up
@@ -162,9 +137,6 @@ proof fn reading_is_linear(
   require is_read(rate, state_a, bits_a, a), is_read(rate, state_b, bits_b, b)
   claim is_read(rate, state_a ^ state_b, bits_a ^ bits_b, a ^ b)
 
-  unfold is_read(rate, state_a, bits_a, a)
-  unfold is_read(rate, state_b, bits_b, b)
-  unfold is_read(rate, state_a ^ state_b, bits_a ^ bits_b, a ^ b)
   prove every step in 0..words.group_steps(rate) {
     is_step_read(rate, state_a ^ state_b, bits_a ^ bits_b, a ^ b, step)
   } by {
@@ -173,8 +145,6 @@ proof fn reading_is_linear(
     words.symbol_is_linear(state_a, a, state_b, b, step, 0)
     words.symbol_is_linear(state_a, a, state_b, b, step, 1)
     words.xor_has_bit(bits_a, bits_b, model.place(rate, step, 0))
-    words.xor_has_bit(bits_a, bits_b, model.place(rate, step, 1))
-    words.xor_has_bit(a, b, check_place(rate, step))
   }
 }
 
@@ -186,7 +156,6 @@ proof fn image_is_read(rate: Rate, inverse: Inverse, bits: u64, count: Int) {
   claim is_read(rate, 0, words.low_part(bits, count), groups.image(images, bits, count))
 
   if count == 0 {
-    prove is_read(rate, 0, u64(1) << 0, images[0])
     reading_is_linear(rate, 0, 1, images[0], 0, 1, images[0])
   } else {
     last = count - 1
@@ -251,16 +220,6 @@ proof fn window_has_signs(
   require every k in 0..64 { has_bit(unknown, k) == (received[start + k] == 0) }
   require every k in 0..64 { has_bit(wanted, k) == (k < count) }
   claim has_signs(received, used, count, (ones >> (used - start)) & wanted)
-
-  zero_has_no_bits()
-  prove every at in used..min(used + count, received.size) {
-    received[at] != 0
-      and has_bit((ones >> (used - start)) & wanted, at - used) == (received[at] > 0)
-  } by {
-    words.shifted_has_bit(ones, used - start, at - used)
-    prove has_bit(wanted, at - used) and not has_bit(unknown, at - start)
-    prove has_bit(ones, at - start) == (received[at] > 0)
-  }
 }
 
 proof fn store_keeps_the_rest(
@@ -279,12 +238,7 @@ proof fn store_keeps_the_rest(
   claim is_clean_up_to(rate, received, buffer, 8 * done)
   claim words.are_frame_bits(state, word, buffer, 8 * done, 64)
 
-  words.stored_bits(buffer, done, word)
-  prove every index in -6..8 * done { model.bit_at(buffer, index) == model.bit_at(before, index) }
   same_bits_are_clean(rate, received, before, buffer, 8 * done)
-  prove every index in -6..0 {
-    has_bit(state, -1 - index) == model.bit_at(buffer, 8 * done + index)
-  }
 }
 
 proof fn same_bits_are_clean(rate: Rate, received: [Confidence], a: [u8], b: [u8], steps: Int) {
@@ -292,10 +246,7 @@ proof fn same_bits_are_clean(rate: Rate, received: [Confidence], a: [u8], b: [u8
   require every index in -6..steps { model.bit_at(b, index) == model.bit_at(a, index) }
   claim is_clean_up_to(rate, received, b, steps)
 
-  prove every step in 0..steps { model.register_at(b, step) == model.register_at(a, step) } by {
-    unfold model.state_after(a, step)
-    unfold model.state_after(b, step)
-  }
+  prove every step in 0..steps { model.register_at(b, step) == model.register_at(a, step) }
 }
 
 proof fn group_is_clean(
@@ -321,7 +272,6 @@ proof fn group_is_clean(
   claim is_clean_up_to(rate, received, buffer, min(8 * done + steps, end))
 
   unfold is_read(rate, state, bits, word)
-  zero_has_no_bits()
   prove every step in 8 * done..min(8 * done + steps, end) {
     model.is_step_clean(rate, received, step, model.register_at(buffer, step))
   } by {
@@ -332,22 +282,6 @@ proof fn group_is_clean(
     words.shifted_has_bit(word, steps, check_place(rate, offset) - steps)
     words.symbol_is_the_frames(state, word, buffer, 8 * done, offset, 0)
     words.symbol_is_the_frames(state, word, buffer, 8 * done, offset, 1)
-    prove not has_bit(word, check_place(rate, offset))
-    prove is_step_read(rate, state, bits, word, offset)
-  }
-}
-
-proof fn next_state_is_read(state: u64, word: u64, buffer: [u8], done: Int, count: Int) {
-  require 1 <= count <= 7, words.are_frame_bits(state, word, buffer, 8 * done, 64)
-  claim is_state_at((word >> (8 * count - 8)) & 63, buffer, done + count)
-
-  prove every k in 0..6 {
-    has_bit((word >> (8 * count - 8)) & 63, k) == model.bit_at(buffer, 8 * (done + count) - 1 - k)
-  } by {
-    prove has_bit((word >> (8 * count - 8)) & 63, k)
-        == words.bit_in(state, word, 8 * count - 1 - k) by {
-      cases count, k
-    }
   }
 }
 
@@ -360,7 +294,6 @@ proof fn tail_is_zero(rate: Rate, received: [Confidence], buffer: [u8], done: In
   claim if word >> (8 * (size - done)) == 0 { model.is_clean(rate, received, buffer[..size]) }
 
   if word >> (8 * (size - done)) == 0 {
-    prove buffer[done + (size - done)] == 0
     same_bits_are_clean(rate, received, buffer, buffer[..size], 8 * size + 6)
   }
 }

@@ -17,7 +17,6 @@ pub proof fn noiseless_is_clean(rate: Rate, received: [Confidence], frame: [u8],
     model.is_step_clean(rate, received, step, model.register_at(frame, step))
   } by {
     symbols.count_grows(rate, step, end)
-    prove model.is_step_encoded(rate, frame, sent.bytes, step)
   }
 }
 
@@ -41,12 +40,8 @@ proof fn misfit_is_path_cost(
   claim model.misfit(sent, received, sent_before(rate, steps))
     == model.path_cost(rate, received, frame, steps)
 
-  unfold sent_before(rate, steps)
   if steps > 0 {
     misfit_is_path_cost(rate, received, frame, sent, steps - 1)
     symbols.count_grows(rate, steps, 8 * frame.size + 6)
-    prove model.is_step_encoded(rate, frame, sent.bytes, steps - 1)
-    unfold model.misfit(sent, received, sent_before(rate, steps)) 2
-    unfold model.step_cost(rate, received, steps - 1, model.register_at(frame, steps - 1))
   }
 }

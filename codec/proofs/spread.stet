@@ -11,11 +11,6 @@ pub proof fn one_way_is_cheap(rate: Rate, received: [Confidence], step: Int, sta
   require step >= 0, 0 <= state < 64
   claim min(step_cost(rate, received, step, state), step_cost(rate, received, step, state + 64))
     <= 15 * (sent_in(rate, step) - 1)
-
-  symbols.end_bits_flip_both(state)
-  symbols.step_sends(rate, step)
-  unfold step_cost(rate, received, step, state)
-  unfold step_cost(rate, received, step, state + 64)
 }
 
 // No two states' metrics differ by more than 11 sure symbols.
@@ -41,7 +36,7 @@ spec fn weight(state: Int) -> Int {
 
 proof fn weight_is_small(state: Int) {
   require 0 <= state < 64
-  claim weight(state) <= 11 by { cases state }
+  claim weight(state) <= 11
 }
 
 proof fn metrics_differ_by_weight(rate: Rate, received: [Confidence], steps: Int, a: u8, b: u8) {
@@ -49,17 +44,16 @@ proof fn metrics_differ_by_weight(rate: Rate, received: [Confidence], steps: Int
   claim metric(rate, received, steps, a) <= metric(rate, received, steps, b) + 15 * weight(a ^ b)
   decreases max(steps, 0)
 
-  unfold metric(rate, received, steps, a)
-  unfold metric(rate, received, steps, b)
   if steps > 0 and a != b {
     prove (a / 2) ^ (b / 2) == (a ^ b) / 2
       and u8(a / 2 + 32) ^ u8(b / 2 + 32) == (a ^ b) / 2 by bits
     prove u8(a + 64) ^ u8(b + 64) == a ^ b and a ^ b != 0 by bits
     metrics_differ_by_weight(rate, received, steps - 1, a / 2, b / 2)
     metrics_differ_by_weight(rate, received, steps - 1, a / 2 + 32, b / 2 + 32)
+
+    // Whichever way into `b` is cheaper, the matching way into `a` costs at most its symbols more.
     costs_differ_by_symbols(rate, received, steps - 1, a, b)
     costs_differ_by_symbols(rate, received, steps - 1, a + 64, b + 64)
-    unfold weight(a ^ b)
   }
 }
 
@@ -69,6 +63,4 @@ proof fn costs_differ_by_symbols(rate: Rate, received: [Confidence], step: Int, 
     <= step_cost(rate, received, step, b) + 15 * (Int(symbol(a ^ b, 0)) + Int(symbol(a ^ b, 1)))
 
   symbols.code_is_linear(a, b)
-  unfold step_cost(rate, received, step, a)
-  unfold step_cost(rate, received, step, b)
 }

@@ -6,51 +6,33 @@ import ../model { is_sent, place, sent_before, sent_in, symbol }
 import ../rates { Rate }
 
 pub proof fn taps_match(register: Register) {
-  claim code.symbol(register, code.x_taps) == symbol(register, 0) by { cases register }
-  claim code.symbol(register, code.y_taps) == symbol(register, 1) by { cases register }
+  claim code.symbol(register, code.x_taps) == symbol(register, 0)
+  claim code.symbol(register, code.y_taps) == symbol(register, 1)
 }
 
 pub proof fn pattern_matches(rate: Rate, step: Int) {
   require 0 <= step < 1 << 60
-  claim rates.is_sent(rate, 2 * step) == is_sent(rate, step, 0) by { cases rate }
-  claim rates.is_sent(rate, 2 * step + 1) == is_sent(rate, step, 1) by { cases rate }
-}
-
-// Each step sends one symbol, and the first of each period sends both.
-pub proof fn step_sends(rate: Rate, step: Int) {
-  require step >= 0
-  claim sent_in(rate, step) == 1 + Int(step % rate.period == 0) by { cases rate }
+  claim rates.is_sent(rate, 2 * step) == is_sent(rate, step, 0)
+  claim rates.is_sent(rate, 2 * step + 1) == is_sent(rate, step, 1)
 }
 
 pub proof fn count_is(rate: Rate, step: Int) {
   require step >= 0
-  claim sent_before(rate, step) == step + (step + rate.period - 1) / rate.period by { cases rate }
+  claim sent_before(rate, step) == step + (step + rate.period - 1) / rate.period
 
-  unfold sent_before(rate, step)
-  if step > 0 {
-    count_is(rate, step - 1)
-    step_sends(rate, step - 1)
-  }
+  if step > 0 { count_is(rate, step - 1) }
 }
 
 pub proof fn count_matches(rate: Rate, step: Int) {
   require 0 <= step < 1 << 60
-  claim rates.sent_before(rate, step) == sent_before(rate, step) by { cases rate }
-
-  count_is(rate, step)
+  claim rates.sent_before(rate, step) == sent_before(rate, step)
 }
 
 pub proof fn pattern_repeats(rate: Rate, start: Int, step: Int) {
   require start >= 0, step >= 0, start % rate.period == 0
-  claim is_sent(rate, start + step, 0) == is_sent(rate, step, 0) by { cases rate }
-  claim is_sent(rate, start + step, 1) == is_sent(rate, step, 1) by { cases rate }
-  claim sent_before(rate, start + step) == sent_before(rate, start) + sent_before(rate, step) by {
-    cases rate
-  }
-
-  count_is(rate, start)
-  count_is(rate, step)
-  count_is(rate, start + step)
+  claim is_sent(rate, start + step, 0) == is_sent(rate, step, 0)
+  claim is_sent(rate, start + step, 1) == is_sent(rate, step, 1)
+  claim sent_before(rate, start + step) == sent_before(rate, start) + sent_before(rate, step)
 }
 
 // A later step's bits come after an earlier one's.
@@ -63,18 +45,12 @@ pub proof fn count_grows(rate: Rate, step: Int, later: Int) {
 
   decreases later - step
 
-  if step < later {
-    unfold sent_before(rate, step + 1)
-    step_sends(rate, step)
-    count_grows(rate, step + 1, later)
-  }
+  if step < later { count_grows(rate, step + 1, later) }
 }
 
 pub proof fn count_orders(rate: Rate, a: Int, b: Int) {
   require a >= 0, b >= 0
   claim (sent_before(rate, a) < sent_before(rate, b)) == (a < b)
-
-  count_grows(rate, min(a, b), max(a, b))
 }
 
 // For a loop over the symbols x0, y0, x1, y1… of the first `steps` steps.
@@ -84,10 +60,6 @@ pub proof fn next_place(rate: Rate, position: Int, steps: Int) {
   claim place(rate, (position + 1) / 2, (position + 1) % 2)
     == place(rate, position / 2, position % 2) + Int(is_sent(rate, position / 2, position % 2))
   claim place(rate, (position + 1) / 2, (position + 1) % 2) <= sent_before(rate, steps)
-
-  pattern_matches(rate, position / 2)
-  count_grows(rate, position / 2, steps)
-  unfold sent_before(rate, position / 2 + 1)
 }
 
 // The two ways into a state send opposite symbols, and so do the two ways out.

@@ -25,17 +25,13 @@ proof fn image_of_byte(images: [u64; 64], word: u64, byte: Int, count: Int) {
   if count > 0 {
     image_of_byte(images, word, byte, count - 1)
     value = u8.wrap(word >> (8 * byte))
-    unfold image(images, word, 8 * byte + count)
-    unfold bits_image(images, byte, value, count)
     xor_regroups(
       image(images, word, 8 * byte),
       bits_image(images, byte, value, count - 1),
       images[8 * byte + count - 1],
     )
     prove has_bit(word, 8 * byte + count - 1)
-        == ((u8.wrap(word >> (8 * byte)) >> (count - 1)) & 1 == 1) by {
-      cases byte, count
-    }
+      == ((u8.wrap(word >> (8 * byte)) >> (count - 1)) & 1 == 1)
   }
 }
 

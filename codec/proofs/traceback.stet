@@ -71,9 +71,7 @@ proof fn tracing_in_two_legs(
 
   decreases steps - middle
 
-  unfold model.traced(rate, received, steps, state, middle)
   if steps > middle {
-    unfold model.traced(rate, received, steps, state, earlier)
     before = model.came_from(rate, received, steps, state)
     tracing_in_two_legs(rate, received, steps - 1, before, middle, earlier)
   }
@@ -87,7 +85,6 @@ proof fn row_has_winner(rate: Rate, received: [Confidence], size: Int, index: In
   claim byte == model.traced_byte(rate, received, 8 * size + 6, 0, 8 * index + 8)
   claim byte / 4 == winner(rate, received, size, index)
 
-  unfold trellis.is_row(rate, received, 8 * index + 6, row)
   tracing_in_two_legs(rate, received, 8 * size + 6, 0, 8 * index + 14, 8 * index + 6)
   tracing_in_two_legs(rate, received, 8 * size + 6, 0, 8 * index + 14, 8 * index + 8)
 }
@@ -136,6 +133,5 @@ proof fn more_is_settled(
   } by {
     winner_is_followed(rate, received, frame.size, first, choices, index - first + 1)
     row_has_winner(rate, received, frame.size, index, choices[index - first])
-    prove frame[index] == frame[first..end][index - first]
   }
 }

@@ -42,8 +42,8 @@ pub spec fn group_steps(rate: Rate) -> Int { 8 * group(rate).frame_bytes }
 
 // A group is whole patterns, and fills its sent bytes.
 pub proof fn group_is_whole(rate: Rate) {
-  claim group_steps(rate) % rate.period == 0 by { cases rate }
-  claim sent_before(rate, group_steps(rate)) == 8 * group(rate).sent_bytes by { cases rate }
+  claim group_steps(rate) % rate.period == 0
+  claim sent_before(rate, group_steps(rate)) == 8 * group(rate).sent_bytes
 
   symbols.count_is(rate, group_steps(rate))
 }
@@ -73,19 +73,13 @@ pub spec fn low_part(word: u64, count: Int) -> u64 {
 pub proof fn low_part_grows(word: u64, count: Int) {
   require 0 <= count < 64
   claim low_part(word, count + 1)
-      == low_part(word, count) ^ if has_bit(word, count) { u64(1) << count } else { 0 } by {
-    cases count
-  }
+    == low_part(word, count) ^ if has_bit(word, count) { u64(1) << count } else { 0 }
 }
 
 // Setting one bit leaves the others alone.
 pub proof fn or_has_word_bit(word: u64, set: Int, index: Int) {
   require 0 <= set < 64, 0 <= index < 64
   claim word_bit(word | (u64(1) << (set ^ 7)), index) == (word_bit(word, index) or index == set)
-
-  prove set ^ 7 == 8 * (set / 8) + 7 - set % 8 by { cases set }
-
-  set_bit_if(word, set ^ 7, true)
 }
 
 pub proof fn xor_has_bit(a: u64, b: u64, index: Int) {
@@ -100,9 +94,6 @@ pub proof fn shifted_has_bit(word: u64, shift: Int, index: Int) {
 pub proof fn later_bits_dont_matter(state: u64, a: u64, b: u64, step: Int) {
   require every index in 0..step { word_bit(a, index) == word_bit(b, index) }
   claim state_in(state, a, step) == state_in(state, b, step)
-
-  unfold state_in(state, a, step)
-  unfold state_in(state, b, step)
 }
 
 proof fn symbol_is_a_sum(state: u64, bytes: u64, step: Int, which: Int) {
@@ -110,10 +101,6 @@ proof fn symbol_is_a_sum(state: u64, bytes: u64, step: Int, which: Int) {
     == ((bit_in(state, bytes, step) != bit_in(state, bytes, step - 2))
       != ((bit_in(state, bytes, step - 3) != bit_in(state, bytes, step - 6))
         != bit_in(state, bytes, if which == 0 { step - 1 } else { step - 5 })))
-
-  unfold symbol_in(state, bytes, step, which)
-  unfold state_in(state, bytes, step)
-  unfold symbol(register_in(state, bytes, step), which)
 }
 
 pub proof fn symbol_is_linear(state_a: u64, a: u64, state_b: u64, b: u64, step: Int, which: Int) {
@@ -123,9 +110,6 @@ pub proof fn symbol_is_linear(state_a: u64, a: u64, state_b: u64, b: u64, step: 
   prove every index in step - 6..step + 1 {
     bit_in(state_a ^ state_b, a ^ b, index)
       == (bit_in(state_a, a, index) != bit_in(state_b, b, index))
-  } by {
-    xor_has_bit(state_a, state_b, -1 - index)
-    xor_has_bit(a, b, 8 * (index / 8) + 7 - index % 8)
   }
 
   symbol_is_a_sum(state_a, a, step, which)
@@ -148,25 +132,16 @@ pub proof fn symbol_is_the_frames(
 ) {
   require step >= 0, are_frame_bits(state, bytes, frame, start, step + 1)
   claim symbol_in(state, bytes, step, which) == symbol(register_at(frame, start + step), which)
-
-  unfold symbol_in(state, bytes, step, which)
-  unfold state_in(state, bytes, step)
-  unfold model.state_after(frame, start + step)
 }
 
 pub proof fn byte_has_word_bit(word: u64, index: Int) {
   require 0 <= index < 64
-  claim word_bit(word, index)
-      == ((u8.wrap(word >> (8 * (index / 8))) >> (7 - index % 8)) & 1 == 1) by {
-    cases index
-  }
+  claim word_bit(word, index) == ((u8.wrap(word >> (8 * (index / 8))) >> (7 - index % 8)) & 1 == 1)
 }
 
 // What a store leaves in the bytes from `at` on.
 pub proof fn stored_bits(bytes: [u8], at: Int, word: u64) {
   require 0 <= at, at + 8 <= bytes.size
   require every k in 0..8 { bytes[at + k] == u8.wrap(word >> (8 * k)) }
-  claim every index in 0..64 { bit_at(bytes, 8 * at + index) == word_bit(word, index) } by {
-    byte_has_word_bit(word, index)
-  }
+  claim every index in 0..64 { bit_at(bytes, 8 * at + index) == word_bit(word, index) }
 }

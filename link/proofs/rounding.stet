@@ -59,9 +59,7 @@ proof fn roughly_right(exact: F64, a: F64, n: F64, r: F32, is_one: Bool) {
   require are_inputs(exact, a, n, r)
 
   claim c.abs() <= 1e4 and sum_for(a, r, is_one).abs() <= 1e12
-  claim (F64(sum_for(a, r, is_one)) - F64(unit) * (c + 0.5)).abs() <= 0.05 * F64(unit) by {
-    cases is_one
-  }
+  claim (F64(sum_for(a, r, is_one)) - F64(unit) * (c + 0.5)).abs() <= 0.05 * F64(unit)
 }
 
 // The estimate is too high by at most twice its error bound, and never too low. There's room left
@@ -141,12 +139,7 @@ proof fn offset_error(a: F64, is_one: Bool) {
   require 0.0 <= a <= 32.0
 
   claim (F64(F32(F64(unit) * offset_for(a, is_one))) - wanted).abs()
-      <= F64(unit) * 6e-8 * (4.0 * a * a + 0.52) by {
-    cases is_one
-  }
-
-  prove offset_for(a, is_one).abs() <= 4.0 * a * a + 0.51
-  narrowing_error(F64(unit) * offset_for(a, is_one))
+    <= F64(unit) * 6e-8 * (4.0 * a * a + 0.52)
 }
 
 proof fn input_error(exact: F64, a: F64, n: F64, r: F32, is_one: Bool) {
@@ -157,13 +150,7 @@ proof fn input_error(exact: F64, a: F64, n: F64, r: F32, is_one: Bool) {
   claim (4.0 * a * F64(r) + signal_for(a, is_one) - c).abs()
     <= 4.0 * a * max_error + 1.05e-7 * (4.0 * a * a + 15.6) + 2.1e-7
 
-  noise_error(a, n, r)
   if is_one { amplitude_error(exact, a, n) } else { amplitude_error(exact, a, -n) }
-}
-
-proof fn noise_error(a: F64, n: F64, r: F32) {
-  require 0.0 <= a <= 32.0, n.abs() <= 14.0, r.abs() <= 15.0, (F64(r) - n).abs() <= max_error
-  claim (4.0 * a * F64(r) - 4.0 * a * n).abs() <= 4.0 * a * max_error + 1e-10
 }
 
 proof fn amplitude_error(exact: F64, a: F64, n: F64) {
@@ -193,11 +180,6 @@ proof fn slope_error(error: F64, exact: F64, slope: F64) {
       <= 1.001e-7 * (exact * slope).abs() + 1.001e-9 * slope.abs() + 1e-15 by {
     cases slope >= 0.0
   }
-}
-
-proof fn narrowing_error(x: F64) {
-  require x.abs() <= 1e12
-  claim (F64(F32(x)) - x).abs() <= 6e-8 * x.abs() + 1e-20 by { cases x >= 0.0 }
 }
 
 proof fn gain_error(a: F64, r: F32) {
@@ -231,16 +213,13 @@ proof fn rounds_to(c: F64, level: Int) {
   require c.abs() <= 1e42, -15 <= level <= 15
   require level == -15 or c > F64(level) - 0.499_999_999,
     level == 15 or c < F64(level) + 0.499_999_999
-  claim rounded_confidence(c) == level by { cases level }
+  claim rounded_confidence(c) == level
 }
 
 proof fn limited_is_right(v: F32, c: F64) {
   require v.abs() <= 1e12, c.abs() <= 1e42
   require (c >= 15.6 and F64(v) >= 15.9 * F64(unit)) or (c <= -15.6 and F64(v) <= -14.9 * F64(unit))
   claim v.to_int_clamped(lowest, highest) >> 24 == rounded_confidence(c)
-
-  rounds_to(c, if c > 0.0 { 15 } else { -15 })
-  prove v.to_int_clamped(lowest, highest) == if c > 0.0 { highest } else { lowest }
 }
 
 proof fn close_is_right(v: F32, c: F64, error: F64, doubt: Int) {
