@@ -17,8 +17,14 @@
 
 ## Other rules
 - An empty report is allowed, and costs the bits of its checksum and tail.
+- Silence, in which every confidence is 0, fails with `:bad_checksum` at any length that a report
+  has.
+- A receiver that's stuck at 0 can't be told from a report that really sends only zeros.
+  There is one: 2,923,630,140 zero bytes have a checksum of zero, and are returned like any others.
 - If several paths tie for the best score, the decoder takes one of them, and always the same one.
   It doesn't try the others against the checksum.
 - Bits aren't interleaved, since ice moves too slowly for a fade to be much shorter than a report. A
   deep fade inside a report loses it.
 - `rate_for` gives `:one_half` for a link that's too weak for any rate, or whose ratio is NaN.
+- A probe that drifts past the largest float stops there. Nothing is heard of it, or of any probe
+  that's more than about 10^15 fades away, where the signal's strength is NaN.

@@ -4,7 +4,8 @@ it with a punctured convolutional code, and recovers it with a soft-decision Vit
 module `ice` simulates a link that fades as the probe drifts.
 
 ## Using it
-Add the package to your project with `stet add PATH_TO_THIS_FOLDER probes/glacier`.
+Add the package to your project with `stet add PATH_TO_THIS_FOLDER probes/glacier`. That checks its
+proofs, which can take a minute.
 
 ```stet
 import probes/glacier { Confidence, Decoder }
@@ -78,31 +79,56 @@ estimates in vectors, and works a confidence out exactly only when the estimate 
 That relies on how Stet's `random` makes its numbers, and the tests in link/ fail if that changes.
 
 ## What's proved, checked and tested
+The claims on `decode` are in proved.stet, and hold for any decoder, whatever it decoded before.
+"The plain decoder" is the one in codec/model.stet, which works a bit at a time with exact integers
+and calls none of the package's code. The lemmas are in codec/proofs/ and link/proofs/.
+
 **Proved**
-- `encode` gives exactly `bit_count` bits. `report_size` undoes `bit_count`, and `decode` says
-  `:wrong_length` just when no report takes that many bits.
-- A frame starts with its report, and passes the checksum test when it's undamaged.
-- Every pattern sends at least one symbol in each step, and either symbol reveals the step's bit.
-- The cost of a symbol is the receiver's confidence against it, and is zero if it's unknown. That the
-  search adds up those costs rightly is only tested.
-- The search's steps, the traceback and the direct read never allocate. That a decoder's buffers
-  don't grow between those is only tested.
+- Without noise, every report comes back exactly, at every rate and however faintly each bit is
+  heard.
+- No byte metric overflows, however long or noisy the report. Each is the plain decoder's metric,
+  less what renormalising has taken off. A `ceiling` that's any higher is refused.
+- `decode` returns a report just when the plain decoder finds that report and its right checksum,
+  even in a tie, and whether the frame was searched or read directly. The one exception is silence,
+  which is always refused.
+- No other report of the same size fits what was heard better than the one that's returned. A
+  contradicted bit costs the receiver's confidence in it, and one that wasn't sent costs nothing.
+- Nothing that a decoder did before changes its answer.
+- `encode` gives exactly `bit_count` bits, and they're the model's. `report_size` undoes
+  `bit_count`, and `decode` says `:wrong_length` just when no report takes that many bits.
+- `encode` and `decode` always return, and never panic, as long as memory lasts.
+- The search, its traceback and the direct read never allocate. Between runs of the search, the list
+  of choices may grow, but never past a row for each byte of the frame.
+- In `ice`, every loop ends, and nothing panics but the checks that are listed below.
+- A confidence that the channel estimates, and doesn't doubt, is the exact one, *if* the amplitude
+  is right to a part in 10^7 (or to 10^-9) and is at most 10^20, and the noise is right to 10^-6 and
+  is at most 14 either way.
 
-**Checked on every call**
-- A report is returned only if its checksum is right. Random damage passes about once in 2^32 times,
-  and a checksum is no defence against forgery.
-- No byte metric overflows. Every few steps the decoder checks that the metrics have room for the next
-  few, and would panic if renormalising didn't make it. That the room is enough is argued at
-  `ceiling` in codec/trellis.stet, and is only tested.
+**Where the proofs stop.** These are only tested:
+- That the model is the standard code. The package agrees with a second plain encoder and decoder
+  (codec/plain.tests), the rates have their published free distances, and errors within those
+  distances are corrected.
+- That the checksum catches damage. The proofs use the package's own checksum, and would hold for a
+  poor one. A frame with any one bit changed is refused, and so is pure noise.
+- That a stuck receiver is refused, for reports of under 40 bytes. Frames of all zeros or all ones
+  fail the checksum at every size up to a megabyte, but not at all sizes (see NOTES.md).
+- That a decoder only allocates for a longer report than any before. It reserves the room that the
+  choices grow into, and is tested on frames whose paths meet and on ones whose paths don't.
+- That a frame without errors does take the direct read, and that the last sent byte is padded with
+  zeros.
+- The conditions of the ice's proof. The amplitude's bounds are tested on random sites, to far past
+  the limits of the estimates (link/fading.tests). The noise's error is compared with Stet's
+  generator on 42 million draws by test/many_draws.sh, and on all 2^32 that the estimate can tell
+  apart by slow/every_draw.sh, which takes two minutes and isn't in the gate. The worst is 6 in
+  10^7.
+- That `transmit` puts those parts together rightly. A channel gives the same confidences as a plain
+  one that works out every sample (link/plain.tests), and the replay gives the same answers with and
+  without AVX-512.
+- The ice model, `confidence`, the choice of rate, and the speed on four million bits.
 
-**Only tested**
-- Without noise, every report comes back exactly at every rate, even at the lowest confidence.
-- The chosen path scores as well as that of a plain decoder with wide integers (codec/plain.tests),
-  and on one-byte frames, as well as the best of all 256. It's the same path too, even in a tie, and
-  whether the frame was searched or read directly.
-- The encoder and the puncturing agree with plain versions, the rates have their published free
-  distances, and errors within those distances are corrected.
-- Silence, a stuck receiver and pure noise are refused.
-- A decoder's buffers only grow for a longer report, and earlier reports don't change its answers.
-- A channel gives the same confidences as a plain one that works out every sample (link/plain.tests).
-- The ice model, the choice of rate, and the speed on four million bits.
+**Checked at run time**
+- Every call of `decode` checks the checksum. Random damage passes about once in 2^32 times, and a
+  checksum is no defence against forgery.
+- `stet add` reports four calls of `panic`, all in the ice's noise. One is in a table that's made
+  when the program is built. The others check that the generator's state isn't all zeros, and that a
+  batch of 2,048 draws isn't used up without giving a sample.
