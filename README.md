@@ -4,8 +4,8 @@ it with a punctured convolutional code, and recovers it with a soft-decision Vit
 module `ice` simulates a link that fades as the probe drifts.
 
 ## Using it
-Add the package to your project with `stet add PATH_TO_THIS_FOLDER probes/glacier`. That checks its
-proofs, which can take a minute.
+Add the package to your project with `stet add PATH_TO_THIS_FOLDER probes/glacier`. That checks the
+proofs that rule out panics, which takes about half a minute.
 
 ```stet
 import probes/glacier { Confidence, Decoder }
