@@ -153,6 +153,14 @@ test "an outlandish site is heard as by the plain link" {
   expect_plain_answers(site, 1, [0, 1, 63, 64, 65, 700, 2000], 0.0)
 }
 
+test "a strong signal is heard as it was sent, however close together its fades are" {
+  site = Site { snr_db: 60.0, fade_spacing_m: 1e-306, drift_m_per_bit: 1e-315 }
+  var channel = Channel.new(site, 1), received = List<Confidence>()
+  channel.drift(site.fade_spacing_m / 4.0)
+  channel.transmit(Bits { bytes: List.filled(16, u8(0xff)), size: 128 }, edit received)
+  expect received == List<Confidence>.filled(128, 15)
+}
+
 test "a probe that drifts past the largest float stops there, and isn't heard" {
   var channel = Channel.new(Site { drift_m_per_bit: 1e308 }, 1), received = List<Confidence>()
   if each(true, false) {
