@@ -120,3 +120,36 @@ test "the bounds hold past the limits of the quick ways too" (seed: u32) {
     _ = expect_close_along(edit rng, site, place)
   }
 }
+
+// Any positive float, and as often as not one that's near the smallest or the largest.
+fn any_magnitude(edit rng: random.Rng) -> F64 {
+  (low, high) = match rng.below(4) {
+    0 => (-323.0, -295.0)
+    1 => (295.0, 308.0)
+    2 => (-323.0, 308.0)
+    else => (-9.0, 9.0)
+  }
+
+  power_of_ten(edit rng, low, high)
+}
+
+test "the bounds hold wherever in the range of floats a site's numbers are" (seed: u32) {
+  var rng = random.new(seed)
+  for _ in 0..2000 {
+    site = Site {
+      snr_db: if rng.chance(0.8) {
+        200.0 * rng.float() - 80.0
+      } else {
+        any_magnitude(edit rng) * if rng.chance(0.5) { 1.0 } else { -1.0 }
+      },
+      depth_m: any_magnitude(edit rng),
+      absorption_db_per_m: any_magnitude(edit rng),
+      echo: if rng.chance(0.5) { rng.float() } else { min(any_magnitude(edit rng), 1.0) },
+      fade_spacing_m: any_magnitude(edit rng),
+    }
+
+    place = if rng.chance(0.5) { any_magnitude(edit rng) } else { any_place(edit rng, site, 6.5) }
+    expect is_within(1e-8, site, place, estimate(site, [place; lanes])[0])
+    _ = expect_close_along(edit rng, site, place)
+  }
+}
