@@ -90,11 +90,12 @@ simd fn estimate(site: Site, places: Row) -> Row {
   amplitudes
 }
 
-// Within these limits, nothing in `estimate` overflows, and it's right to a part in 10^8. Past
-// them, rounding can make the two formulas differ by more.
+// Within these limits, neither a chord's slope nor anything in `estimate` overflows, and `estimate`
+// is right to a part in 10^8. Past them, rounding can make the two formulas differ by more.
 inline fn can_estimate(site: Site, drifted_m: F64) -> Bool {
   site.snr_db <= 100.0
     and 1e-9 <= site.depth_m <= 1e9
+    and 1e-100 <= site.fade_spacing_m
     and site.absorption_db_per_m * site.depth_m <= 1e6
     and drifted_m <= min(1e12, 1e6 * site.fade_spacing_m)
 }
