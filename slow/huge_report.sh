@@ -1,0 +1,6 @@
+#!/bin/sh
+# Decodes a report of 400 MB. It isn't in the gate because it takes 5 GB of memory.
+set -e
+mkdir -p tmp
+stet build checks/huge_report.stet --quiet -o tmp/huge_report
+tmp/huge_report
