@@ -163,6 +163,20 @@ test "the buffers stay at the size of the longest report" {
   expect decoder.frame.size == 100 + clean.slack and decoder.choices.size == 100
 }
 
+// A system may refuse a large request, even if the room would never be touched.
+test "if the paths meet, a decoder asks for at most 34 MB more than the report's size" {
+  set_time_limit(120s)
+  rate = each(Rate.all)
+  size = each(0, 1000, 600_000)
+  sent = encode(rate, random.new(1).bytes(size))
+
+  // Searching a long report is slow here, so that's done at one rate.
+  is_searched = if size <= 1000 or rate is :seven_eighths { each(false, true) } else { false }
+  received = if is_searched { with_an_error(sent) } else { heard(sent) }
+  var decoder = Decoder.new()
+  expect sim.bytes_allocated(() => { _ = decoder.decode(rate, received) }) <= size + 34_000_000
+}
+
 test "a decoder only allocates for a report that's longer than any before" {
   var decoder = Decoder.new(), rng = random.new(1)
   _ = decoder.decode(:one_half, heard(encode(:one_half, rng.bytes(1000))))
