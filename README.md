@@ -57,9 +57,10 @@ bits. Each byte goes in highest bit first. The code has constraint length 7 and 
 
 The decoder keeps 64 one-byte metrics in a vector, and renormalises them when one nears the top. It
 stores one bit per state per step, and traces back as far as the paths to all 64 states agree. So it
-normally uses about 20 KB and a copy of the frame. It reserves 64 more bytes for each byte of the
-longest frame, which only take real memory if the paths don't agree. A frame that arrives without a
-single error is read directly, since the search could give no other answer.
+normally uses about 20 KB and a copy of the frame. Where the paths don't agree, it takes 64 more bytes
+for each byte of the frame. It reserves that room for up to half a megabyte of frame, which is 34 MB,
+and asks for more only when it needs it. A frame that arrives without a single error is read directly,
+since the search could give no other answer.
 
 ## Speed
 The replay encodes, sends and decodes 400,000 short reports and ten logs of 500,000 bytes. On one
@@ -112,8 +113,11 @@ and calls none of the package's code. The lemmas are in codec/proofs/ and link/p
   poor one. A frame with any one bit changed is refused, and so is pure noise.
 - That a stuck receiver is refused, for reports of under 40 bytes. Frames of all zeros or all ones
   fail the checksum at every size up to a megabyte, but not at all sizes (see NOTES.md).
-- That a decoder only allocates for a longer report than any before. It reserves the room that the
-  choices grow into, and is tested on frames whose paths meet and on ones whose paths don't.
+- That a decoder only allocates for a longer report than any before, up to half a megabyte. It
+  reserves the room that the choices grow into, and is tested on frames whose paths meet and on ones
+  whose paths don't.
+- How much memory a decoder asks for. slow/huge_report.sh decodes a report of 400 MB, and isn't in the
+  gate.
 - That a frame without errors does take the direct read, and that the last sent byte is padded with
   zeros.
 - The conditions of the ice's proof. The amplitude's bounds are tested on random sites, to far past

@@ -84,10 +84,14 @@ pub fn encode(rate: Rate, report: [u8]) -> Bits {
   encoder.encode(rate, frames.seal(report))
 }
 
-// Holds the buffers for decoding. They reserve 65 bytes for each byte of the longest report so far,
-// but normally use just one, and about 20 KB besides. Keep one and reuse it, and it only allocates
-// when a report is longer than any before.
+// Holds the buffers for decoding. They normally use a copy of the longest report so far and about
+// 20 KB, and reserve up to 34 MB more. Keep one and reuse it, and it only allocates when a report
+// is longer than any before, or is over half a megabyte and needs more than that room.
 pub type Decoder { choices: List<trellis.Row>, frame: List<u8> }
+
+// The choices for four million bits. A longer frame gets more room only when it needs it, since a
+// system may refuse to reserve 64 times its size.
+const max_reserved_rows = 1 << 19
 
 pub fn Decoder.new() -> Decoder { Decoder { choices: [], frame: [] } }
 
@@ -115,9 +119,9 @@ fn Decoder.recover(edit self, rate: Rate, received: [Confidence]) -> Size fails 
   frame_size = size + frames.checksum_size
   @frame.grow_to(frame_size + clean.slack, 0)
 
-  // There's room for the worst case, in which no two paths meet. The search seldom touches more
+  // This is room for the worst case, in which no two paths meet. The search seldom touches more
   // than the first 20 KB, and the rest takes no real memory until it does.
-  @choices.reserve_exact(max(frame_size - @choices.size, 0))
+  @choices.reserve_exact(max(min(frame_size, max_reserved_rows) - @choices.size, 0))
   if clean.read(rate, received, edit @frame[..frame_size + clean.slack]) {
     proof best.clean_is_decoded(rate, received, @frame[..frame_size])
   } else {
