@@ -124,7 +124,7 @@ and calls none of the package's code. The lemmas are in codec/proofs/ and link/p
   the limits of the estimates (link/fading.tests). The noise's error is compared with Stet's
   generator on 42 million draws by test/many_draws.sh, and on all 2^32 that the estimate can tell
   apart by slow/every_draw.sh, which takes two minutes and isn't in the gate. The worst is 6 in
-  10^7.
+  10^7. Its size is tested on draws that go furthest into the tail (link/noise.tests).
 - That `transmit` puts those parts together rightly. A channel gives the same confidences as a plain
   one that works out every sample (link/plain.tests), and the replay gives the same answers with and
   without AVX-512.
