@@ -39,6 +39,8 @@ const group_blocks = fading.lanes
 
 // The same seed gives the same noise.
 pub fn Channel.new(site: Site, seed: Int) -> Channel {
+  claim terminates
+
   Channel { site, drifted_m: 0.0, chord: Chord.new(), noise: Noise.new(seed) }
 }
 
@@ -53,6 +55,8 @@ pub fn Channel.snr_db(self) -> F64 { fading.snr_db(@site, @drifted_m) }
 
 // Sends the bits, and replaces what's in `received` with the receiver's confidence in each.
 pub simd fn Channel.transmit(edit self, sent: Bits, edit received: List<Confidence>) {
+  claim terminates
+
   simd512.enable()
 
   // The receiver writes a whole window at a time, which may run past the last bit.
