@@ -32,7 +32,7 @@ fn main() {
 | `encode(rate, report)` | Returns the `Bits` to send for a report of any size. Send `size` of them, and not the last byte's padding. |
 | `decoder.decode(rate, received)` | Takes one `Confidence` for each bit that was sent. It returns the report, or fails with `:bad_checksum` or `:wrong_length`. The report is in the decoder's buffer, so copy it to keep it. |
 | `confidence(log_odds)` | Converts a real receiver's ln(P(1) / P(0)) to a `Confidence`, which runs from -15 (surely 0) through 0 (unknown) to 15 (surely 1). |
-| `rate_for(snr_db)` | Picks the rate that sends the fewest bits on such a link. The receiver has to be told which it was. |
+| `rate_for(snr_db)` | Picks a rate that loses at most about one 64-byte report in 1,000 on such a link, if any does. Subtract a margin for longer reports (see below). The receiver has to be told which rate it was. |
 | `bit_count(rate, size)`, `report_size(rate, bits)` | Convert between a report's bytes and the bits sent for it. |
 
 There are four programs in examples/. Build and run one like this:
@@ -49,11 +49,15 @@ bits. Each byte goes in highest bit first. The code has constraint length 7 and 
 
 | Rate | x sent | y sent | Es/N0 that loses about 0.1% of 64-byte reports |
 |-|-|-|-|
-| `:one_half` | 1 | 1 | 1 dB |
-| `:two_thirds` | 10 | 11 | 3 dB |
-| `:three_quarters` | 101 | 110 | 4 dB |
+| `:one_half` | 1 | 1 | 1.25 dB |
+| `:two_thirds` | 10 | 11 | 2.9 dB |
+| `:three_quarters` | 101 | 110 | 3.9 dB |
 | `:five_sixths` | 10101 | 11010 | 5 dB |
-| `:seven_eighths` | 1000101 | 1111010 | 5.5 dB |
+| `:seven_eighths` | 1000101 | 1111010 | 5.6 dB |
+
+`rate_for` rounds those up to whole decibels. Losses grow with a report's size: where it first picks
+a rate, up to 1.3% of 1,000-byte reports are lost, and nearly all of 500,000 bytes. At
+`:seven_eighths`, those long ones need about 8 dB.
 
 The decoder keeps 64 one-byte metrics in a vector, and renormalises them when one nears the top. It
 stores one bit per state per step, and traces back as far as the paths to all 64 states agree. So it
@@ -91,7 +95,7 @@ and calls none of the package's code. The lemmas are in codec/proofs/ and link/p
   less what renormalising has taken off. A `ceiling` that's any higher is refused.
 - `decode` returns a report just when the plain decoder finds that report and its right checksum,
   even in a tie, and whether the frame was searched or read directly. The one exception is silence,
-  which is always refused.
+  in which every confidence is 0. That's always refused.
 - No other report of the same size fits what was heard better than the one that's returned. A
   contradicted bit costs the receiver's confidence in it, and one that wasn't sent costs nothing.
 - Nothing that a decoder did before changes its answer.
@@ -102,8 +106,8 @@ and calls none of the package's code. The lemmas are in codec/proofs/ and link/p
   of choices may grow, but never past a row for each byte of the frame.
 - In `ice`, every loop ends, and nothing panics but the checks that are listed below.
 - A confidence that the channel estimates, and doesn't doubt, is the exact one, *if* the amplitude
-  is right to a part in 10^7 (or to 10^-9) and is at most 10^20, and the noise is right to 10^-6 and
-  is at most 14 either way.
+  is at most 10^20, its estimate is right to a part in 10^7 (or to 10^-9) and isn't negative, and the
+  noise is right to 10^-6 and is at most 14 either way.
 
 **Where the proofs stop.** These are only tested:
 - That the model is the standard code. The package agrees with a second plain encoder and decoder
@@ -120,8 +124,8 @@ and calls none of the package's code. The lemmas are in codec/proofs/ and link/p
   gate.
 - That a frame without errors does take the direct read, and that the last sent byte is padded with
   zeros.
-- The conditions of the ice's proof. The amplitude's bounds are tested on random sites, to far past
-  the limits of the estimates (link/fading.tests). The noise's error is compared with Stet's
+- The conditions of the ice's proof. The amplitude's bounds are tested on random sites, over the
+  whole range of floats (link/fading.tests). The noise's error is compared with Stet's
   generator on 42 million draws by test/many_draws.sh, and on all 2^32 that the estimate can tell
   apart by slow/every_draw.sh, which takes two minutes and isn't in the gate. The worst is 6 in
   10^7. Its size is tested on draws that go furthest into the tail (link/noise.tests).

@@ -49,9 +49,10 @@ pub Refusal is Shown {
   }
 }
 
-// The rate that sends the fewest bits on a link with this Es/N0, while losing at most about one
-// 64-byte report in a thousand, as measured by examples/losses.stet. Below 1 dB no rate does that
-// well, and :one_half comes closest. Subtract a margin for longer reports, or if the link may fade.
+// The rate that sends the fewest bits on a link with this Es/N0, rounded down to a whole decibel,
+// while losing at most about one 64-byte report in a thousand, as measured by examples/losses.stet.
+// Below 1.25 dB no rate does that well, and :one_half comes closest. Subtract a margin for longer
+// reports, or if the link may fade.
 pub fn rate_for(snr_db: F64) -> Rate {
   if snr_db >= 6.0 { return :seven_eighths }
   if snr_db >= 5.0 { return :five_sixths }
