@@ -3,6 +3,17 @@
 ## Open questions
 - SPEC.md doesn't say how a receiver learns a report's rate, or where it starts and ends. This
   package leaves both to the radio link: the caller passes the rate and exactly one report's bits.
+- Should `rate_for` take the report's size? It's set for 64 bytes. At 6 dB it picks
+  `:seven_eighths`, which loses 5% of 10,000-byte reports and 92% of 500,000-byte ones, and so
+  wastes their battery. For now the caller subtracts a margin.
+- Can a real link drop out for a few bits, as with interference? The ice model doesn't, so bits
+  aren't interleaved. Ten unheard bits in a row lose 84% of reports at `:seven_eighths`, and sixteen
+  lose 62% at `:one_half`. Interleaving would help, but changes what's sent. So would trying tied
+  paths against the checksum, but each try is another chance for a wrong report to pass.
+- Should a report be refused when almost none of it was heard? Only complete silence is. At just
+  1,490,414,806 bytes, silence with one faint bit in it is returned as a report of 0xFF bytes, whose
+  checksum happens to match. The other choice is to refuse a frame with fewer heard bits than it
+  holds, which would also refuse the few that are now guessed rightly.
 
 ## What must always hold
 1. Without noise, every report comes back exactly, at every rate.
@@ -19,7 +30,7 @@
 - An empty report is allowed, and costs the bits of its checksum and tail.
 - Silence, in which every confidence is 0, fails with `:bad_checksum` at any length that a report
   has.
-- A receiver that's stuck at 0 can't be told from a report that really sends only zeros.
+- A receiver that hears every bit as a 0 can't be told from a report that really sends only zeros.
   There is one: 2,923,630,140 zero bytes have a checksum of zero, and are returned like any others.
 - If several paths tie for the best score, the decoder takes one of them, and always the same one.
   It doesn't try the others against the checksum.

@@ -61,10 +61,10 @@ a rate, up to 1.3% of 1,000-byte reports are lost, and nearly all of 500,000 byt
 
 The decoder keeps 64 one-byte metrics in a vector, and renormalises them when one nears the top. It
 stores one bit per state per step, and traces back as far as the paths to all 64 states agree. So it
-normally uses about 20 KB and a copy of the frame. Where the paths don't agree, it takes 64 more bytes
-for each byte of the frame. It reserves that room for up to half a megabyte of frame, which is 34 MB,
-and asks for more only when it needs it. A frame that arrives without a single error is read directly,
-since the search could give no other answer.
+normally uses about 20 KB and a copy of the frame. Where the paths don't agree, it takes 64 more
+bytes for each byte of the frame. It reserves that room for up to half a megabyte of frame, which is
+34 MB, and asks for more only when it needs it. A frame that arrives without a single error is read
+directly, since the search could give no other answer.
 
 ## Speed
 The replay encodes, sends and decodes 400,000 short reports and ten logs of 500,000 bytes. On one
@@ -80,8 +80,9 @@ of which 8 MB are one log's confidences.
 
 A channel's noise is what `random.new(seed)` gives from `normal()`. It's made 2,048 draws at a time,
 so a channel takes 10 KB and a few microseconds to start. Keep one for each link. The channel
-estimates in vectors, and works a confidence out exactly only when the estimate is too close to call.
-That relies on how Stet's `random` makes its numbers, and the tests in link/ fail if that changes.
+estimates in vectors, and works a confidence out exactly only when the estimate is too close to
+call. That relies on how Stet's `random` makes its numbers, and the tests in link/ fail if that
+changes.
 
 ## What's proved, checked and tested
 The claims on `decode` are in proved.stet, and hold for any decoder, whatever it decoded before.
@@ -106,8 +107,8 @@ and calls none of the package's code. The lemmas are in codec/proofs/ and link/p
   of choices may grow, but never past a row for each byte of the frame.
 - In `ice`, every loop ends, and nothing panics but the checks that are listed below.
 - A confidence that the channel estimates, and doesn't doubt, is the exact one, *if* the amplitude
-  is at most 10^20, its estimate is right to a part in 10^7 (or to 10^-9) and isn't negative, and the
-  noise is right to 10^-6 and is at most 14 either way.
+  is at most 10^20, its estimate is right to a part in 10^7 (or to 10^-9) and isn't negative, and
+  the noise is right to 10^-6 and is at most 14 either way.
 
 **Where the proofs stop.** These are only tested:
 - That the model is the standard code. The package agrees with a second plain encoder and decoder
@@ -120,8 +121,8 @@ and calls none of the package's code. The lemmas are in codec/proofs/ and link/p
 - That a decoder only allocates for a longer report than any before, up to half a megabyte. It
   reserves the room that the choices grow into, and is tested on frames whose paths meet and on ones
   whose paths don't.
-- How much memory a decoder asks for. slow/huge_report.sh decodes a report of 400 MB, and isn't in the
-  gate.
+- How much memory a decoder asks for. slow/huge_report.sh decodes a report of 400 MB, and isn't in
+  the gate.
 - That a frame without errors does take the direct read, and that the last sent byte is padded with
   zeros.
 - The conditions of the ice's proof. The amplitude's bounds are tested on random sites, over the
