@@ -53,7 +53,7 @@ pub Refusal is Shown {
 // while losing at most about one 64-byte report in a thousand, as measured by examples/losses.stet.
 // Below 1.25 dB no rate does that well, and :one_half comes closest. Subtract a margin for longer
 // reports, or if the link may fade.
-pub fn rate_for(snr_db: F64) -> Rate {
+pub fn rate_for(snr_db: F64, _size: Size = 0) -> Rate {
   if snr_db >= 6.0 { return :seven_eighths }
   if snr_db >= 5.0 { return :five_sixths }
   if snr_db >= 4.0 { return :three_quarters }

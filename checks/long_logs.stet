@@ -23,6 +23,35 @@ fn losses(rate: Rate, snr_db: F64, size: Size, count: Int) -> Int {
   lost
 }
 
+// The weakest link on which a report of this size is given this rate, or a higher one. It's found
+// by asking, so this shares no formula with `rate_for`.
+fn weakest_link_db(rate: Rate, size: Size) -> F64 {
+  var weak = -100.0, strong = 100.0
+  for _ in 0..60 {
+    middle = (weak + strong) / 2.0
+    if Int(glacier.rate_for(middle, size)) >= Int(rate) { strong = middle } else { weak = middle }
+  }
+
+  strong
+}
+
 fn main() {
-  if losses(glacier.rate_for(6.0), 6.0, 500_000, 10) > 1 { panic("long logs are lost at 6 dB") }
+  if losses(glacier.rate_for(6.0, 500_000), 6.0, 500_000, 10) > 1 {
+    panic("long logs are lost at 6 dB")
+  }
+
+  // One size is drawn from each factor of four, from 16 bytes to a megabyte. The lowest rate is
+  // left out, since it's also given to links that are too weak for any.
+  var rng = random.new(3)
+  for power in 4..20 by 2 {
+    for rate in Rate.all[1..] {
+      size = rng.between(1 << power, 4 << power)
+      count = (5_000_000 / size).clamp(10, 10_000)
+
+      // About one in 1,000 may be lost. The rest allows for chance.
+      if losses(rate, weakest_link_db(rate, size), size, count) > 1 + count / 500 {
+        panic("a rate is chosen for a link that loses too many reports of that size")
+      }
+    }
+  }
 }
