@@ -3,9 +3,6 @@
 ## Open questions
 - SPEC.md doesn't say how a receiver learns a report's rate, or where it starts and ends. This
   package leaves both to the radio link: the caller passes the rate and exactly one report's bits.
-- Should `rate_for` take the report's size? It's set for 64 bytes. At 6 dB it picks
-  `:seven_eighths`, which loses 5% of 10,000-byte reports and 92% of 500,000-byte ones, and so
-  wastes their battery. For now the caller subtracts a margin.
 - Can a real link drop out for a few bits, as with interference? The ice model doesn't, so bits
   aren't interleaved. Ten unheard bits in a row lose 84% of reports at `:seven_eighths`, and sixteen
   lose 62% at `:one_half`. Interleaving would help, but changes what's sent. So would trying tied
@@ -25,6 +22,7 @@
 7. A few million bits are decoded in seconds at most.
 8. A channel's confidences depend only on its site, its seed and the calls made on it, and are the
    same on every processor.
+9. A longer report, or a weaker link, never gets a higher rate.
 
 ## Other rules
 - An empty report is allowed, and costs the bits of its checksum and tail.
@@ -36,6 +34,5 @@
   It doesn't try the others against the checksum.
 - Bits aren't interleaved, since ice moves too slowly for a fade to be much shorter than a report. A
   deep fade inside a report loses it.
-- `rate_for` gives `:one_half` for a link that's too weak for any rate, or whose ratio is NaN.
 - A probe that drifts past the largest float stops there. Nothing is heard of it, or of any probe
   that's more than about 10^15 fades away, where the signal's strength is NaN.

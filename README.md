@@ -15,8 +15,9 @@ fn main() {
   var channel = Channel.new(Site { snr_db: 1.0 }, 7)  // 7 seeds the noise.
   var decoder = Decoder.new(), received = List<Confidence>()  // Keep both for the next report.
 
-  rate = glacier.rate_for(channel.snr_db())
-  channel.transmit(glacier.encode(rate, "pressure=612kPa"), edit received)
+  reading = "pressure=612kPa"
+  rate = glacier.rate_for(channel.snr_db(), reading.size)
+  channel.transmit(glacier.encode(rate, reading), edit received)
 
   report = decoder.decode(rate, received) catch refusal {
     Console.print("Lost: {refusal}")
@@ -32,7 +33,7 @@ fn main() {
 | `encode(rate, report)` | Returns the `Bits` to send for a report of any size. Send `size` of them, and not the last byte's padding. |
 | `decoder.decode(rate, received)` | Takes one `Confidence` for each bit that was sent. It returns the report, or fails with `:bad_checksum` or `:wrong_length`. The report is in the decoder's buffer, so copy it to keep it. |
 | `confidence(log_odds)` | Converts a real receiver's ln(P(1) / P(0)) to a `Confidence`, which runs from -15 (surely 0) through 0 (unknown) to 15 (surely 1). |
-| `rate_for(snr_db)` | Picks a rate that loses at most about one 64-byte report in 1,000 on such a link, if any does. Subtract a margin for longer reports (see below). The receiver has to be told which rate it was. |
+| `rate_for(snr_db, size)` | Picks a rate that loses at most about one in 1,000 reports of `size` bytes on a steady link, if any does (see below). With no size, it picks for 64 bytes. |
 | `bit_count(rate, size)`, `report_size(rate, bits)` | Convert between a report's bytes and the bits sent for it. |
 
 There are four programs in examples/. Build and run one like this:
@@ -55,9 +56,14 @@ bits. Each byte goes in highest bit first. The code has constraint length 7 and 
 | `:five_sixths` | 10101 | 11010 | 5 dB |
 | `:seven_eighths` | 1000101 | 1111010 | 5.6 dB |
 
-`rate_for` rounds those up to whole decibels. Losses grow with a report's size: where it first picks
-a rate, up to 1.3% of 1,000-byte reports are lost, and nearly all of 500,000 bytes. At
-`:seven_eighths`, those long ones need about 8 dB.
+`rate_for` rounds those up, to thresholds of 3, 4, 5 and 6 dB for `:two_thirds` to `:seven_eighths`.
+Losses grow with a report's size, so it adds a margin. That's 0 up to 64 bytes, and then
+ln(size / 64) / ln(20), a decibel for each factor of 20: 1 dB at 1,280 bytes, and 2 dB at 25,600. The
+answer is the highest rate whose threshold, plus the margin, the link reaches. So at 6 dB, 64 bytes
+get `:seven_eighths` and 500,000 get `:two_thirds`. Past 64 bytes, a link within 10^-9 dB of an edge
+may get either rate. A link that reaches none, or whose ratio is NaN, gets `:one_half`, which may
+still lose the report. The rule is for a steady link, so if yours may fade, pass the weakest ratio
+that you expect.
 
 The decoder keeps 64 one-byte metrics in a vector, and renormalises them when one nears the top. It
 stores one bit per state per step, and traces back as far as the paths to all 64 states agree. So it
@@ -133,7 +139,9 @@ and calls none of the package's code. The lemmas are in codec/proofs/ and link/p
 - That `transmit` puts those parts together rightly. A channel gives the same confidences as a plain
   one that works out every sample (link/plain.tests), and the replay gives the same answers with and
   without AVX-512.
-- The ice model, `confidence`, the choice of rate, and the speed on four million bits.
+- That `rate_for` follows its rule, and that the rule gets reports through. test/long_logs.sh sends
+  reports of up to a megabyte, on the weakest link that each rate above `:one_half` is chosen for.
+- The ice model, `confidence`, and the speed on four million bits.
 
 **Checked at run time**
 - Every call of `decode` checks the checksum. Random damage passes about once in 2^32 times, and a

@@ -49,16 +49,26 @@ pub Refusal is Shown {
   }
 }
 
-// The rate that sends the fewest bits on a link with this Es/N0, rounded down to a whole decibel,
-// while losing at most about one 64-byte report in a thousand, as measured by examples/losses.stet.
-// Below 1.25 dB no rate does that well, and :one_half comes closest. Subtract a margin for longer
-// reports, or if the link may fade.
-pub fn rate_for(snr_db: F64, _size: Size = 0) -> Rate {
-  if snr_db >= 6.0 { return :seven_eighths }
-  if snr_db >= 5.0 { return :five_sixths }
-  if snr_db >= 4.0 { return :three_quarters }
-  if snr_db >= 3.0 { return :two_thirds }
+// The rate that sends the fewest bits on a steady link with this Es/N0, while losing at most about
+// one in a thousand reports of `size` bytes. The thresholds are what examples/losses.stet measures,
+// rounded up to whole decibels. On a link where no rate does that well, :one_half comes closest.
+// Subtract a margin of your own if the link may fade.
+pub fn rate_for(snr_db: F64, size: Size = short_size) -> Rate {
+  margin = margin_db(size)
+  if snr_db >= 6.0 + margin { return :seven_eighths }
+  if snr_db >= 5.0 + margin { return :five_sixths }
+  if snr_db >= 4.0 + margin { return :three_quarters }
+  if snr_db >= 3.0 + margin { return :two_thirds }
   :one_half
+}
+
+// The size of the reports that the thresholds were measured on.
+const short_size = 64
+
+// A longer report has more places to go wrong, and each decibel makes that about 20 times rarer.
+fn margin_db(size: Size) -> F64 {
+  if size <= short_size { return 0.0 }
+  (F64(size) / F64(short_size)).ln() / F64(20.0).ln()
 }
 
 // The number of bits that it takes to send a report of this many bytes.

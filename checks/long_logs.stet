@@ -48,8 +48,10 @@ fn main() {
       size = rng.between(1 << power, 4 << power)
       count = (5_000_000 / size).clamp(10, 10_000)
 
-      // About one in 1,000 may be lost. The rest allows for chance.
-      if losses(rate, weakest_link_db(rate, size), size, count) > 1 + count / 500 {
+      // One in 1,000 may be lost. Chance is allowed three standard deviations, and one report more.
+      mean = F64(count) / 1000.0
+      lost = losses(rate, weakest_link_db(rate, size), size, count)
+      if F64(lost) > mean + 3.0 * mean.sqrt() + 1.0 {
         panic("a rate is chosen for a link that loses too many reports of that size")
       }
     }
