@@ -111,6 +111,8 @@ and calls none of the package's code. The lemmas are in codec/proofs/ and link/p
 - `encode` and `decode` always return, and never panic, as long as memory lasts.
 - The search, its traceback and the direct read never allocate. Between runs of the search, the list
   of choices may grow, but never past a row for each byte of the frame.
+- A weaker link never gets a higher rate from `rate_for`. Nor does a longer report, *if* its margin is
+  no smaller, and both margins are from 0 to 12 dB.
 - In `ice`, every loop ends, and nothing panics but the checks that are listed below.
 - A confidence that the channel estimates, and doesn't doubt, is the exact one, *if* the amplitude
   is at most 10^20, its estimate is right to a part in 10^7 (or to 10^-9) and isn't negative, and
@@ -141,6 +143,8 @@ and calls none of the package's code. The lemmas are in codec/proofs/ and link/p
   without AVX-512.
 - That `rate_for` follows its rule, and that the rule gets reports through. test/long_logs.sh sends
   reports of up to a megabyte, on the weakest link that each rate above `:one_half` is chosen for.
+- That the margin stays in that range and never falls as a report grows, since the prover can't
+  follow `ln`. It's tried at every size up to a megabyte, and at random ones up to the largest.
 - The ice model, `confidence`, and the speed on four million bits.
 
 **Checked at run time**

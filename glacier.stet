@@ -5,6 +5,8 @@ pub module
 
 must only panic explicitly
 
+part codec/proofs/margins
+
 import ./codec/bits
 import ./codec/clean
 import ./codec/encoder

@@ -96,6 +96,21 @@ test "past 64 bytes, a rate starts a decibel later for each factor of 20" (seed:
   }
 }
 
+fn margin_rises_to(size: Size) -> Bool { 0.0 <= margin_db(size - 1) <= margin_db(size) <= 12.0 }
+
+test "one more byte never lowers the margin, at any size up to a megabyte" {
+  for size in 1..=1 << 20 { expect margin_rises_to(size) }
+}
+
+// At the largest sizes, a byte adds less than the logarithm's rounding error.
+test "nor does it at larger sizes" (seed: u32) {
+  var rng = random.new(seed)
+  for power in 20..56 {
+    expect margin_rises_to(2 << power)
+    for _ in 0..100 { expect margin_rises_to(rng.between(1 << power, 2 << power)) }
+  }
+}
+
 test "without noise, a report comes back exactly" (rate: Rate, report: List<u8>) {
   var decoder = Decoder.new()
   expect decoder.decode(rate, heard(encode(rate, report))) == report
