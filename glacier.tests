@@ -275,3 +275,17 @@ test "nor does it allocate for a report whose paths don't meet" {
 
   expect decoder.choices.size == size + frames.checksum_size
 }
+
+test "a long report is decoded again without allocating, even after a short one" {
+  set_time_limit(120s)
+  var decoder = Decoder.new(), rng = random.new(1), is_returned = false
+  (long, short) = (rng.bytes(600_000), rng.bytes(10))
+  received = with_an_error(encode(:seven_eighths, long))
+  expect decoder.decode(:seven_eighths, received) == long
+  expect decoder.decode(:seven_eighths, heard(encode(:seven_eighths, short))) == short
+  expect sim.bytes_allocated(() => {
+    is_returned = decoder.decode(:seven_eighths, received) == long
+  }) == 0
+
+  expect is_returned
+}
