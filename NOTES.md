@@ -18,7 +18,8 @@
 3. The path that the decoder chooses scores as well as a plain decoder's with wide integers.
 4. A report whose checksum fails is refused, and silence is never taken for a report.
 5. A bit that wasn't sent counts for nothing, and a doubtful bit counts for less than a sure one.
-6. A decoder reuses its buffers, and nothing that it decoded before changes its next answer.
+6. A decoder reuses its buffers, and never allocates for a reception that it has decoded before.
+   Nothing that it decoded before changes its next answer.
 7. A few million bits are decoded in seconds at most.
 8. A channel's confidences depend only on its site, its seed and the calls made on it, and are the
    same on every processor.

@@ -69,8 +69,9 @@ The decoder keeps 64 one-byte metrics in a vector, and renormalises them when on
 stores one bit per state per step, and traces back as far as the paths to all 64 states agree. So it
 normally uses about 20 KB and a copy of the frame. Where the paths don't agree, it takes 64 more
 bytes for each byte of the frame. It reserves that room for up to half a megabyte of frame, which is
-34 MB, and asks for more only when it needs it. A frame that arrives without a single error is read
-directly, since the search could give no other answer.
+34 MB, and asks for more only when it needs it. At any size, it keeps the room that it has grown, so
+decoding the same reception again allocates nothing, whether or not its paths meet. A frame that
+arrives without a single error is read directly, since the search could give no other answer.
 
 ## Speed
 The replay encodes, sends and decodes 400,000 short reports and ten logs of 500,000 bytes. On one
@@ -129,6 +130,9 @@ and calls none of the package's code. The lemmas are in codec/proofs/ and link/p
 - That a decoder only allocates for a longer report than any before, up to half a megabyte. It
   reserves the room that the choices grow into, and is tested on frames whose paths meet and on ones
   whose paths don't.
+- That a decoder never allocates for a reception that it has decoded before. That's tested on
+  receptions that are read directly, searched or refused, and on ones whose paths don't meet, both
+  under and over half a megabyte, with others decoded in between.
 - How much memory a decoder asks for. slow/huge_report.sh decodes a report of 400 MB, and isn't in
   the gate.
 - That a frame without errors does take the direct read, and that the last sent byte is padded with

@@ -99,7 +99,8 @@ pub fn encode(rate: Rate, report: [u8]) -> Bits {
 
 // Holds the buffers for decoding. They normally use a copy of the longest report so far and about
 // 20 KB, and reserve up to 34 MB more. Keep one and reuse it, and it only allocates when a report
-// is longer than any before, or is over half a megabyte and needs more than that room.
+// is longer than any before, or is over half a megabyte and needs more than that room. It keeps all
+// the room that it grows, so it never allocates for a reception that it has decoded before.
 pub type Decoder { choices: List<trellis.Row>, frame: List<u8> }
 
 // The choices for four million bits. A longer frame gets more room only when it needs it, since a

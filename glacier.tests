@@ -12,6 +12,18 @@ fn with_an_error(sent: Bits) -> List<Confidence> {
   received
 }
 
+// Only the bits that two reports share are heard, so both cost nothing until near the end.
+fn with_paths_apart(rate: Rate, size: Size) -> List<Confidence> {
+  zeros = encode(rate, List.filled(size, u8(0)))
+  other = encode(rate, List.filled(size, u8(0b0101_0101)))
+  var received = heard(zeros)
+  for index in 0..received.size - 100 {
+    if zeros.is_one(index) != other.is_one(index) { received[index] = 0 }
+  }
+
+  received
+}
+
 fn outcome(edit decoder: Decoder, rate: Rate, received: [Confidence]) -> List<u8>? {
   report = decoder.decode(rate, received) catch _ { return none }
   copy report
@@ -259,16 +271,8 @@ test "nor does it allocate for a report whose paths don't meet" {
   rate = each(Rate.all)
   var decoder = Decoder.new()
   size = 1500
-  zeros = encode(rate, List.filled(size, u8(0)))
-  other = encode(rate, List.filled(size, u8(0b0101_0101)))
-  _ = decoder.decode(rate, heard(zeros))
-
-  // Only the bits that two reports share are heard, so both cost nothing until near the end.
-  var received = heard(zeros)
-  for index in 0..received.size - 100 {
-    if zeros.is_one(index) != other.is_one(index) { received[index] = 0 }
-  }
-
+  _ = decoder.decode(rate, heard(encode(rate, List.filled(size, u8(0)))))
+  received = with_paths_apart(rate, size)
   expect sim.bytes_allocated(() => {
     _ = decoder.decode(rate, received) catch _ {}
   }) == 0
@@ -288,4 +292,50 @@ test "a long report is decoded again without allocating, even after a short one"
   }) == 0
 
   expect is_returned
+}
+
+type Hearing = perfect | one_error | paths_apart | silence | cut_short
+data Reception { rate: Rate, received: List<Confidence> }
+
+fn Reception.new(rate: Rate, size: Size, hearing: Hearing) -> Reception {
+  sent = encode(rate, random.new(size).bytes(size))
+  received: List<Confidence> = match hearing {
+    :perfect => heard(sent)
+    :one_error => with_an_error(sent)
+    :paths_apart => with_paths_apart(rate, size)
+    :silence => List.filled(sent.size, 0)
+    :cut_short => copy heard(sent)[..sent.size - 1]
+  }
+
+  Reception { rate, received }
+}
+
+fn decode_all(edit decoder: Decoder, receptions: [Reception]) {
+  for reception in receptions {
+    _ = decoder.decode(reception.rate, reception.received) catch _ {}
+  }
+}
+
+test "a decoder never allocates for a reception that it has decoded before" (seed: u32) {
+  var rng = random.new(seed), decoder = Decoder.new(), receptions = List<Reception>()
+  for _ in 0..5 {
+    (rate, hearing) = (sim.one_of(Rate.all), sim.one_of(Hearing.all))
+    receptions.push(Reception(rate, rng.below(1 << rng.below(11)), hearing))
+  }
+
+  decode_all(edit decoder, receptions)
+  rng.shuffle(edit receptions)
+  expect sim.bytes_allocated(() => decode_all(edit decoder, receptions)) == 0
+}
+
+// The report of 600,000 bytes above covers :one_error.
+test "nor for one that it has decoded before and is longer than the room that it reserves" {
+  set_time_limit(120s)
+  hearing = each(Hearing.perfect, :paths_apart, :silence, :cut_short)
+  var decoder = Decoder.new()
+  var receptions: List<Reception> = [Reception(:seven_eighths, max_reserved_rows + 1000, hearing)]
+  for other in Hearing.all { receptions.push(Reception(:one_half, 10, other)) }
+  decode_all(edit decoder, receptions)
+  expect sim.bytes_allocated(() => decode_all(edit decoder, receptions)) == 0
+  if hearing is :paths_apart { expect decoder.choices.size > max_reserved_rows }
 }
