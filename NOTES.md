@@ -1,17 +1,5 @@
 # Notes
 
-## Open questions
-- SPEC.md doesn't say how a receiver learns a report's rate, or where it starts and ends. This
-  package leaves both to the radio link: the caller passes the rate and exactly one report's bits.
-- Can a real link drop out for a few bits, as with interference? The ice model doesn't, so bits
-  aren't interleaved. Ten unheard bits in a row lose 84% of reports at `:seven_eighths`, and sixteen
-  lose 62% at `:one_half`. Interleaving would help, but changes what's sent. So would trying tied
-  paths against the checksum, but each try is another chance for a wrong report to pass.
-- Should a report be refused when almost none of it was heard? Only complete silence is. At just
-  1,490,414,806 bytes, silence with one faint bit in it is returned as a report of 0xFF bytes, whose
-  checksum happens to match. The other choice is to refuse a frame with fewer heard bits than it
-  holds, which would also refuse the few that are now guessed rightly.
-
 ## What must always hold
 1. Without noise, every report comes back exactly, at every rate.
 2. The decoder's byte metrics never overflow, however long or noisy a report is.
@@ -32,8 +20,5 @@
 - A receiver that hears every bit as a 0 can't be told from a report that really sends only zeros.
   There is one: 2,923,630,140 zero bytes have a checksum of zero, and are returned like any others.
 - If several paths tie for the best score, the decoder takes one of them, and always the same one.
-  It doesn't try the others against the checksum.
-- Bits aren't interleaved, since ice moves too slowly for a fade to be much shorter than a report. A
-  deep fade inside a report loses it.
 - A probe that drifts past the largest float stops there. Nothing is heard of it, or of any probe
   that's more than about 10^15 fades away, where the signal's strength is NaN.

@@ -43,6 +43,16 @@ There are four programs in examples/. Build and run one like this:
 season.stet follows a drifting probe for 120 days, speed.stet times the codec, losses.stet measures
 how many reports each rate loses, and replay.stet is the load that the package is tuned on.
 
+## Limits
+- The caller supplies a report's rate and exactly its bits. Nothing that's sent says which rate it
+  is, or where a report starts and ends.
+- Bits aren't interleaved, so a brief dropout or a deep fade can lose a report. Ten unheard bits in a
+  row lose 84% of reports at `:seven_eighths`, and sixteen lose 62% at `:one_half`.
+- Tied paths aren't tried against the checksum, since each try is another chance for a wrong report.
+- A barely heard frame is judged by its checksum like any other, and only complete silence is always
+  refused. At 1,490,414,806 bytes, silence with one faint bit in it can be returned as a report of
+  0xFF bytes. That's the checksum's one chance in 2^32, at a size that no probe sends.
+
 ## The code
 A frame is the report, its CRC-32 (started from 0x49434521, and sent lowest byte first) and six zero
 bits. Each byte goes in highest bit first. The code has constraint length 7 and the polynomials 171
