@@ -46,8 +46,8 @@ how many reports each rate loses, and replay.stet is the load that the package i
 ## Limits
 - The caller supplies a report's rate and exactly its bits. Nothing that's sent says which rate it
   is, or where a report starts and ends.
-- Bits aren't interleaved, so a brief dropout or a deep fade can lose a report. Ten unheard bits in a
-  row lose 84% of reports at `:seven_eighths`, and sixteen lose 62% at `:one_half`.
+- Bits aren't interleaved, so a brief dropout or a deep fade can lose a report. Ten unheard bits in
+  a row lose 84% of reports at `:seven_eighths`, and sixteen lose 62% at `:one_half`.
 - Tied paths aren't tried against the checksum, since each try is another chance for a wrong report.
 - A barely heard frame is judged by its checksum like any other, and only complete silence is always
   refused. At 1,490,414,806 bytes, silence with one faint bit in it can be returned as a report of
@@ -67,13 +67,13 @@ bits. Each byte goes in highest bit first. The code has constraint length 7 and 
 | `:seven_eighths` | 1000101 | 1111010 | 5.6 dB |
 
 `rate_for` rounds those up, to thresholds of 3, 4, 5 and 6 dB for `:two_thirds` to `:seven_eighths`.
-Losses grow with a report's size, so it adds a margin. That's 0 up to 64 bytes, and then
-ln(size / 64) / ln(20), a decibel for each factor of 20: 1 dB at 1,280 bytes, and 2 dB at 25,600. The
-answer is the highest rate whose threshold, plus the margin, the link reaches. So at 6 dB, 64 bytes
-get `:seven_eighths` and 500,000 get `:two_thirds`. Past 64 bytes, a link within 10^-9 dB of an edge
-may get either rate. A link that reaches none, or whose ratio is NaN, gets `:one_half`, which may
-still lose the report. The rule is for a steady link, so if yours may fade, pass the weakest ratio
-that you expect.
+Losses grow with a report's size, so it adds a margin. That's 0 up to 64 bytes, and then ln(size /
+64) / ln(20), a decibel for each factor of 20: 1 dB at 1,280 bytes, and 2 dB at 25,600. The answer
+is the highest rate whose threshold, plus the margin, the link reaches. So at 6 dB, 64 bytes get
+`:seven_eighths` and 500,000 get `:two_thirds`. Past 64 bytes, a link within 10^-9 dB of an edge may
+get either rate. A link that reaches none, or whose ratio is NaN, gets `:one_half`, which may still
+lose the report. The rule is for a steady link, so if yours may fade, pass the weakest ratio that
+you expect.
 
 The decoder keeps 64 one-byte metrics in a vector, and renormalises them when one nears the top. It
 stores one bit per state per step, and traces back as far as the paths to all 64 states agree. So it
@@ -122,8 +122,8 @@ and calls none of the package's code. The lemmas are in codec/proofs/ and link/p
 - `encode` and `decode` always return, and never panic, as long as memory lasts.
 - The search, its traceback and the direct read never allocate. Between runs of the search, the list
   of choices may grow, but never past a row for each byte of the frame.
-- A weaker link never gets a higher rate from `rate_for`. Nor does a longer report, *if* its margin is
-  no smaller, and both margins are from 0 to 12 dB.
+- A weaker link never gets a higher rate from `rate_for`. Nor does a longer report, *if* its margin
+  is no smaller, and both margins are from 0 to 12 dB.
 - In `ice`, every loop ends, and nothing panics but the checks that are listed below.
 - A confidence that the channel estimates, and doesn't doubt, is the exact one, *if* the amplitude
   is at most 10^20, its estimate is right to a part in 10^7 (or to 10^-9) and isn't negative, and
