@@ -12,6 +12,12 @@
 8. A channel's confidences depend only on its site, its seed and the calls made on it, and are the
    same on every processor.
 9. A longer report, or a weaker link, never gets a higher rate.
+10. A gathering's answer depends only on the parts that it accepted, and never on their order or on
+    when it was decoded. A refused part changes nothing.
+11. Part 0 alone gives exactly the answer that `decode` gives for it.
+12. Without noise, any of a report's parts that include part 0 give that report back, at every rate.
+13. A gathering's memory grows with the report's size, and not with the number of parts. Once it's
+    emptied, gathering and decoding the same parts again allocates nothing.
 
 ## Other rules
 - An empty report is allowed, and costs the bits of its checksum and tail.
@@ -20,5 +26,7 @@
 - A receiver that hears every bit as a 0 can't be told from a report that really sends only zeros.
   There is one: 2,923,630,140 zero bytes have a checksum of zero, and are returned like any others.
 - If several paths tie for the best score, the decoder takes one of them, and always the same one.
+- A part whose confidences are all 0 is accepted like any other. It fixes the size, and counts toward
+  the 1,000 parts.
 - A probe that drifts past the largest float stops there. Nothing is heard of it, or of any probe
   that's more than about 10^15 fades away, where the signal's strength is NaN.
