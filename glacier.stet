@@ -12,6 +12,7 @@ import ./codec/clean
 import ./codec/encoder
 import ./codec/frames
 import ./codec/model
+import ./codec/parts
 import ./codec/proofs/best
 import ./codec/rates
 import ./codec/soft
@@ -95,6 +96,21 @@ pub fn encode(rate: Rate, report: [u8]) -> Bits {
   claim model.sends(rate, frames.seal(report), result)
 
   encoder.encode(rate, frames.seal(report))
+}
+
+// A report can be sent in parts, so that one that's refused is topped up. Part 0 is what `encode`
+// gives. The bits that the rate omits, or all of them at :one_half, go to parts 1 and 2 in turn.
+// Then the parts repeat: part n + 3 is part n.
+pub type PartNumber = parts.PartNumber
+
+// The number of bits in one part of a report of this many bytes.
+pub fn part_bit_count(rate: Rate, size: Size, number: PartNumber) -> Int {
+  parts.sent_count(rate, number, size + frames.checksum_size)
+}
+
+// Returns the bits to transmit for one part of a report.
+pub fn encode_part(rate: Rate, report: [u8], number: PartNumber) -> Bits {
+  parts.encode(rate, number, frames.seal(report))
 }
 
 // Holds the buffers for decoding. They normally use a copy of the longest report so far and about

@@ -134,3 +134,15 @@ pub fn restore(rate: Rate, received: [Confidence], frame_size: Size) -> List<Con
 
   symbols
 }
+
+// Where a part's bits are, among all the symbols of a frame of this many bytes.
+pub fn part_positions(rate: Rate, number: Int, frame_size: Size) -> List<Int> {
+  full = List.filled_by(16 * frame_size + 12, position => position)
+  if number % 3 == 0 { return full.filter(position => is_sent(rate, position)) }
+
+  omitted = full.filter(position => not is_sent(rate, position))
+  spare = if omitted.is_empty() { full } else { omitted }
+  var positions = List<Int>()
+  for index in number % 3 - 1..spare.size by 2 { positions.push(spare[index]) }
+  positions
+}
