@@ -11,6 +11,7 @@ import ./codec/bits
 import ./codec/clean
 import ./codec/encoder
 import ./codec/frames
+import ./codec/gatherings
 import ./codec/model
 import ./codec/parts
 import ./codec/proofs/best
@@ -113,6 +114,14 @@ pub fn encode_part(rate: Rate, report: [u8], number: PartNumber) -> Bits {
   parts.encode(rate, number, frames.seal(report))
 }
 
+// What a receiver has heard of one report's parts. Start with `Gathering.new(rate)`, and call
+// `add(number, received)` for each part, in any order. It has the report's `size`, once that's
+// fixed, and the `part_count` and `bit_count` that it has accepted.
+pub type Gathering = gatherings.Gathering
+
+// Why a gathering refused a part: :wrong_length, or :too_many_parts once it has 1,000.
+pub type PartRefusal = gatherings.PartRefusal
+
 // Holds the buffers for decoding. They normally use a copy of the longest report so far and about
 // 20 KB, and reserve up to 34 MB more. Keep one and reuse it, and it only allocates when a report
 // is longer than any before, or is over half a megabyte and needs more than that room. It keeps all
@@ -130,6 +139,12 @@ pub fn Decoder.new() -> Decoder { Decoder { choices: [], frame: [] } }
 pub fn Decoder.decode(edit self, rate: Rate, received: [Confidence]) -> edit [u8] fails Refusal {
   size = @recover(rate, received)
   @frame[..size]
+}
+
+// Recovers a report from the parts that have been gathered so far. An empty gathering is the wrong
+// length. The result borrows the decoder's buffer.
+pub fn Decoder.decode_gathering(edit self, gathering: Gathering) -> edit [u8] fails Refusal {
+  @decode(:one_half, gathering.confidences)
 }
 
 // Leaves the report at the front of `frame`, and returns its size.

@@ -45,6 +45,14 @@ pub fn sent_count(rate: Rate, number: PartNumber, frame_size: Int) -> Int {
   }
 }
 
+// The size of the frame whose part has this many bits, if there is one.
+pub fn frame_size(rate: Rate, number: PartNumber, bit_count: Size) -> Size? {
+  // One more bit would be past the frame's last step, but by less than a byte's steps.
+  steps = position(rate, number, bit_count) / 2
+  size = try Size.of((steps - code.memory) / 8)
+  if sent_count(rate, number, size) == bit_count { size } else { none }
+}
+
 pub fn encode(rate: Rate, number: PartNumber, frame: [u8]) -> Bits {
   if number % 3 == 0 { return encoder.encode(rate, frame) }
 

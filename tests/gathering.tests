@@ -1,0 +1,201 @@
+import random
+import ../codec/plain
+import ../glacier { Confidence, Decoder, Gathering, PartNumber, Rate, Refusal }
+
+// What a receiver hears of a part, without noise.
+fn heard(
+  rate: Rate,
+  report: [u8],
+  number: PartNumber,
+  strength: Confidence = 15,
+) -> List<Confidence> {
+  sent = glacier.encode_part(rate, report, number)
+  plain.heard(List.filled_by(sent.size, index => sent.is_one(index)), strength)
+}
+
+// Each bit is heard at a strength of its own, and this share of them is wrong or unknown.
+fn with_noise(edit rng: random.Rng, signs: [Confidence], damage: F64) -> List<Confidence> {
+  signs.map(
+    sign => sign * i8(if rng.chance(damage) { rng.between(-15, 0) } else { rng.between(1, 15) })
+  )
+}
+
+type Answer = report(List<u8>) | refused(Refusal)
+
+fn answer(edit decoder: Decoder, gathering: Gathering) -> Answer {
+  report = decoder.decode_gathering(gathering) catch refusal { return :refused(refusal) }
+  :report(copy report)
+}
+
+fn ordinary_answer(edit decoder: Decoder, rate: Rate, received: [Confidence]) -> Answer {
+  report = decoder.decode(rate, received) catch refusal { return :refused(refusal) }
+  :report(copy report)
+}
+
+test "a report with a dropout comes through once it's topped up twice" {
+  var gathering = Gathering.new(:three_quarters), decoder = Decoder.new()
+  var first = heard(:three_quarters, "ice", 0)
+  for index in 20..40 { first[index] = 0 }
+  gathering.add(0, first)
+  expect decoder.decode_gathering(gathering) fails :bad_checksum
+  gathering.add(1, heard(:three_quarters, "ice", 1))
+  expect decoder.decode_gathering(gathering) fails :bad_checksum
+  gathering.add(2, heard(:three_quarters, "ice", 2))
+  expect decoder.decode_gathering(gathering) == "ice"
+  expect gathering.size == 3 and gathering.part_count == 3 and gathering.bit_count == 124
+}
+
+test "a gathering needn't have part 0, and opposite parts cancel" {
+  var gathering = Gathering.new(:one_half), decoder = Decoder.new()
+  gathering.add(2, heard(:one_half, "ice", 2, 1))
+  expect decoder.decode_gathering(gathering) == "ice"
+  gathering.add(5, heard(:one_half, "ice", 2, -1))
+  expect decoder.decode_gathering(gathering) fails :bad_checksum
+  gathering.add(1, heard(:one_half, "ice", 1, 1))
+  expect decoder.decode_gathering(gathering) == "ice"
+}
+
+test "three parts outvote two, in every order" {
+  first_sea = each(0..4)
+  second_sea = each(first_sea + 1..5)
+  var gathering = Gathering.new(:one_half), decoder = Decoder.new()
+  for turn in 0..5 {
+    report = if turn == first_sea or turn == second_sea { "sea" } else { "ice" }
+    gathering.add(0, heard(:one_half, report, 0))
+  }
+
+  expect decoder.decode_gathering(gathering) == "ice"
+}
+
+test "a sure part outweighs three doubtful ones, but not four" {
+  var gathering = Gathering.new(:one_half), decoder = Decoder.new()
+  gathering.add(0, heard(:one_half, "ice", 0))
+  for _ in 0..3 { gathering.add(0, heard(:one_half, "sea", 0, 4)) }
+  expect decoder.decode_gathering(gathering) == "ice"
+  gathering.add(0, heard(:one_half, "sea", 0, 4))
+  expect decoder.decode_gathering(gathering) == "sea"
+}
+
+test "the first part that's accepted fixes the size" {
+  var gathering = Gathering.new(:three_quarters), decoder = Decoder.new()
+  twenty_bits = heard(:three_quarters, "ice", 2)
+  expect gathering.add(1, twenty_bits) fails :wrong_length
+  expect gathering.size is none
+  expect decoder.decode_gathering(gathering) fails :wrong_length
+  gathering.add(2, twenty_bits)
+  expect gathering.size == 3
+
+  shorter = heard(:three_quarters, "ic", 0)
+  expect shorter.size == 72
+  expect gathering.add(0, shorter) fails :wrong_length
+  expect gathering.size == 3 and gathering.part_count == 1 and gathering.bit_count == 20
+}
+
+test "an empty gathering accepts just the lengths that a report gives the part" {
+  (rate, number) = (each(Rate.all), each(0..3))
+  lengths = List.filled_by(200, size => glacier.part_bit_count(rate, size, number))
+  for length in 0..300 {
+    var gathering = Gathering.new(rate)
+    silence = List<Confidence>.filled(length, 0)
+    if lengths.has(length) {
+      gathering.add(number, silence)
+    } else {
+      expect gathering.add(number, silence) fails :wrong_length
+    }
+
+    expect gathering.size == lengths.find(length)
+  }
+}
+
+test "a gathering holds 1,000 parts, and refuses more whatever their length" {
+  var gathering = Gathering.new(:seven_eighths), decoder = Decoder.new()
+  (sea, ice) = (heard(:seven_eighths, "sea", 0), heard(:seven_eighths, "ice", 0))
+  for _ in 0..499 { gathering.add(0, sea) }
+  for _ in 0..501 { gathering.add(0, ice) }
+  expect decoder.decode_gathering(gathering) == "ice"
+  for _ in 0..3 { expect gathering.add(0, sea) fails :too_many_parts }
+  expect gathering.add(0, sea[1..]) fails :too_many_parts
+  expect decoder.decode_gathering(gathering) == "ice"
+  expect gathering.part_count == 1000 and gathering.bit_count == 71_000
+}
+
+test "1,000 sure parts that agree give their report" {
+  var gathering = Gathering.new(:one_half), decoder = Decoder.new()
+  for _ in 0..1000 { gathering.add(0, heard(:one_half, "ice", 0)) }
+  expect decoder.decode_gathering(gathering) == "ice"
+}
+
+test "after each part, a gathering answers as plain sums do at 1/2" (rate: Rate, seed: u32) {
+  var rng = random.new(seed), gathering = Gathering.new(rate), decoder = Decoder.new()
+  report = rng.bytes(rng.below(24))
+  damage = 0.2 * rng.float()
+  var sums = List.filled(16 * (report.size + 4) + 12, 0), bit_count = 0
+  for part_count in 1..=8 {
+    number = rng.below(9)
+    received = with_noise(edit rng, heard(rate, report, number, 1), damage)
+    gathering.add(number, received)
+    bit_count += received.size
+    for index, at in plain.part_positions(rate, number, report.size + 4) {
+      sums[at] += received[index]
+    }
+
+    longer = heard(rate, rng.bytes(report.size + 1), number)
+    expect gathering.add(number, longer) fails :wrong_length
+    expect gathering.add(number, received[1..]) fails :wrong_length
+
+    limited: List<Confidence> = sums.map(sum => i8(sum.clamp(-15, 15)))
+    expect gathering.confidences == limited
+    expect answer(edit decoder, gathering) == ordinary_answer(edit decoder, :one_half, limited)
+    expect gathering.size == report.size
+    expect gathering.part_count == part_count and gathering.bit_count == bit_count
+  }
+}
+
+test "neither the order of the parts nor decoding between them matters" (rate: Rate, seed: u32) {
+  var rng = random.new(seed), decoder = Decoder.new(), parts = List<(Int, List<Confidence>)>()
+  var in_order = Gathering.new(rate), shuffled = Gathering.new(rate)
+  report = rng.bytes(rng.below(24))
+  for number in 0..rng.below(12) {
+    received = with_noise(edit rng, heard(rate, report, number, 1), 0.15)
+    in_order.add(number, received)
+    parts.push((number, received))
+  }
+
+  rng.shuffle(edit parts)
+  for (number, received) in parts {
+    _ = answer(edit decoder, shuffled)
+    shuffled.add(number, received)
+  }
+
+  expect answer(edit decoder, shuffled) == answer(edit decoder, in_order)
+}
+
+test "part 0 alone gets the ordinary answer, even in a tie" (rate: Rate, seed: u32) {
+  var rng = random.new(seed), decoder = Decoder.new()
+  for damage in [0.0, 0.01, 0.03, 0.1] {
+    uneven = with_noise(edit rng, heard(rate, rng.bytes(rng.below(24)), 0, 1), damage)
+
+    // Paths often tie when every bit is heard at the same strength.
+    even: List<Confidence> = uneven.map(confidence => confidence.clamp(-1, 1))
+    for received in [uneven, even] {
+      var gathering = Gathering.new(rate)
+      gathering.add(0, received)
+      expect answer(edit decoder, gathering) == ordinary_answer(edit decoder, rate, received)
+    }
+  }
+}
+
+test "without noise, any parts that include part 0 give the report" (
+  rate: Rate,
+  report: List<u8>,
+  seed: u32,
+) {
+  var rng = random.new(seed), gathering = Gathering.new(rate), decoder = Decoder.new()
+  var numbers = List.filled_by(rng.below(4), _ => rng.below(9))
+  numbers.insert(rng.below(numbers.size + 1), 0)
+  for number in numbers {
+    gathering.add(number, with_noise(edit rng, heard(rate, report, number, 1), 0.0))
+  }
+
+  expect decoder.decode_gathering(gathering) == report
+}
