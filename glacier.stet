@@ -116,7 +116,8 @@ pub fn encode_part(rate: Rate, report: [u8], number: PartNumber) -> Bits {
 
 // What a receiver has heard of one report's parts. Start with `Gathering.new(rate)`, and call
 // `add(number, received)` for each part, in any order. It has the report's `size`, once that's
-// fixed, and the `part_count` and `bit_count` that it has accepted.
+// fixed, and the `part_count` and `bit_count` that it has accepted. Keep one, and call
+// `reset(rate)` for each report, and it only allocates when a report is longer than any before.
 pub type Gathering = gatherings.Gathering
 
 // Why a gathering refused a part: :wrong_length, or :too_many_parts once it has 1,000.

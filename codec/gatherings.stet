@@ -34,6 +34,16 @@ pub type Gathering {
 
 pub fn Gathering.new(rate: Rate) -> Gathering { Gathering { rate } }
 
+// Empties the gathering for the next report, and keeps its room.
+pub fn Gathering.reset(edit self, rate: Rate) {
+  @rate = rate
+  @size = none
+  @part_count = 0
+  @bit_count = 0
+  @sums.clear()
+  @confidences.clear()
+}
+
 // Adds the receiver's confidence in each bit of a part. A refused part changes nothing.
 pub fn Gathering.add(edit self, number: PartNumber, received: [Confidence]) fails PartRefusal {
   if @part_count == max_parts { fail :too_many_parts }

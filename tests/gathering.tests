@@ -1,6 +1,8 @@
 import random
+import sim
 import ../codec/plain
 import ../glacier { Confidence, Decoder, Gathering, PartNumber, Rate, Refusal }
+import ../ice { Channel, Site }
 
 // What a receiver hears of a part, without noise.
 fn heard(
@@ -198,4 +200,97 @@ test "without noise, any parts that include part 0 give the report" (
   }
 
   expect decoder.decode_gathering(gathering) == report
+}
+
+test "an emptied gathering is like a new one, at any rate and size, even if it was full" {
+  (earlier_rate, rate) = (each(Rate.all), each(Rate.all))
+  report = each("", "ice", "icefall")
+  var gathering = Gathering.new(earlier_rate), fresh = Gathering.new(rate), decoder = Decoder.new()
+  sea = heard(earlier_rate, "sea", 0)
+  for _ in 0..1000 { gathering.add(0, sea) }
+  gathering.reset(rate)
+  expect gathering.size is none and gathering.part_count == 0 and gathering.bit_count == 0
+  expect decoder.decode_gathering(gathering) fails :wrong_length
+
+  gathering.add(0, heard(rate, report, 0, 1))
+  fresh.add(0, heard(rate, report, 0, 1))
+  expect gathering.confidences == fresh.confidences
+  expect decoder.decode_gathering(gathering) == report
+}
+
+test "one decoder serves two gatherings and ordinary receptions in turn" {
+  var short = Gathering.new(:seven_eighths), long = Gathering.new(:two_thirds)
+  var decoder = Decoder.new()
+  for number in 0..4 {
+    short.add(number, heard(:seven_eighths, "ice", number))
+    long.add(number, heard(:two_thirds, "bergschrund", number))
+    expect decoder.decode_gathering(long) == "bergschrund"
+    expect decoder.decode(:five_sixths, heard(:five_sixths, "serac", 0)) == "serac"
+    expect decoder.decode_gathering(short) == "ice"
+  }
+}
+
+test "a gathering takes three bytes for each bit of the full code, however many parts it has" {
+  rate = each(Rate.all)
+  report = random.new(1).bytes(100)
+  parts = List.filled_by(3, number => heard(rate, report, number))
+  var gathering = Gathering.new(rate)
+  expect sim.bytes_allocated(() => gathering.add(1, parts[1]))
+    <= 3 * glacier.bit_count(:one_half, report.size)
+  expect sim.bytes_allocated(() => {
+    for number in 2..=1000 { gathering.add(number, parts[number % 3]) }
+  }) == 0
+}
+
+test "an emptied gathering keeps its room, even after a shorter report at another rate" {
+  (rate, other_rate) = (each(Rate.all), each(Rate.all))
+  report = random.new(1).bytes(300)
+  parts = List.filled_by(3, number => heard(rate, report, number))
+  shorter = heard(other_rate, "ice", 0)
+  var gathering = Gathering.new(rate), decoder = Decoder.new()
+  for is_again in [false, true] {
+    allocated = sim.bytes_allocated(() => {
+      gathering.reset(rate)
+      for number, received in reverse parts {
+        gathering.add(number, received)
+        _ = decoder.decode_gathering(gathering) catch _ {}
+      }
+
+      gathering.reset(other_rate)
+      gathering.add(0, shorter)
+      _ = decoder.decode_gathering(gathering)
+    })
+
+    expect (allocated == 0) == is_again
+  }
+}
+
+test "a long log is topped up on a weak link, and gathered again without allocating" {
+  set_time_limit(120s)
+  log = random.new(2).bytes(500_000)
+  var channel = Channel.new(Site { snr_db: 4.0, echo: 0.0, drift_m_per_bit: 0.0 }, 1)
+  var gathering = Gathering.new(:seven_eighths), decoder = Decoder.new()
+  var receptions = List<List<Confidence>>(), last = answer(edit decoder, gathering)
+  for number in 0..=5 {
+    var received = List<Confidence>()
+    channel.transmit(glacier.encode_part(:seven_eighths, log, number), edit received)
+    gathering.add(number, received)
+    receptions.push(received)
+    last = answer(edit decoder, gathering)
+    if number == 0 { expect last == :refused(:bad_checksum) }
+    if last is :report(_) { break }
+  }
+
+  expect last == :report(log)
+
+  var is_returned = false
+  expect sim.bytes_allocated(() => {
+    gathering.reset(:seven_eighths)
+    for number, received in receptions {
+      gathering.add(number, received)
+      is_returned = (decoder.decode_gathering(gathering) == log) catch _ { false }
+    }
+  }) == 0
+
+  expect is_returned
 }
