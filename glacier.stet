@@ -111,6 +111,9 @@ pub fn part_bit_count(rate: Rate, size: Size, number: PartNumber) -> Int {
 
 // Returns the bits to transmit for one part of a report.
 pub fn encode_part(rate: Rate, report: [u8], number: PartNumber) -> Bits {
+  claim result.size == part_bit_count(rate, report.size, number)
+  claim model.sends_part(rate, number, frames.seal(report), result)
+
   parts.encode(rate, number, frames.seal(report))
 }
 

@@ -221,3 +221,53 @@ pub spec fn misfit(sent: Bits, received: [Confidence], count: Int) -> Int {
   if not 0 < count <= received.size { return 0 }
   misfit(sent, received, count - 1) + penalty(bit_at(sent.bytes, count - 1), received[count - 1])
 }
+
+// The full code has all of a frame's symbols, and a position counts them: x0, y0, x1, y1…
+pub spec fn full_size(frame_size: Int) -> Int { 2 * (8 * frame_size + 6) }
+
+pub spec fn full_bit(frame: [u8], position: Int) -> Bool {
+  symbol(register_at(frame, position / 2), position % 2)
+}
+
+// The spare bits are the ones that a rate omits, or all of them at the rate that omits none.
+pub spec fn is_spare(rate: Rate, position: Int) -> Bool {
+  rate is :one_half or not is_sent(rate, position / 2, position % 2)
+}
+
+pub spec fn spares_before(rate: Rate, position: Int) -> Int {
+  opaque
+
+  if position <= 0 { return 0 }
+  spares_before(rate, position - 1) + Int(is_spare(rate, position - 1))
+}
+
+// Part 0 has what the rate sends, part 1 the first, third, fifth… spare bit, and part 2 the others.
+pub spec fn is_in_part(rate: Rate, number: Int, position: Int) -> Bool {
+  opaque
+
+  match number % 3 {
+    0 => is_sent(rate, position / 2, position % 2)
+    1 => is_spare(rate, position) and spares_before(rate, position) % 2 == 0
+    else => is_spare(rate, position) and spares_before(rate, position) % 2 == 1
+  }
+}
+
+// The number of a part's bits that come before this position.
+pub spec fn place_in_part(rate: Rate, number: Int, position: Int) -> Int {
+  opaque
+
+  claim result >= 0
+
+  if position <= 0 { return 0 }
+  place_in_part(rate, number, position - 1) + Int(is_in_part(rate, number, position - 1))
+}
+
+// These are all the bits of one of a frame's parts.
+pub spec fn sends_part(rate: Rate, number: Int, frame: [u8], sent: Bits) -> Bool {
+  sent.size == place_in_part(rate, number, full_size(frame.size))
+    and every position in 0..full_size(frame.size) {
+      if is_in_part(rate, number, position) {
+        bit_at(sent.bytes, place_in_part(rate, number, position)) == full_bit(frame, position)
+      }
+    }
+}

@@ -2,9 +2,13 @@
 // Part 0 is what a rate sends. The spare bits are the ones that it omits, or all of them at 1/2,
 // and they go to parts 1 and 2 in turn.
 
+part proofs/positions
+
 import ./bits { Bits }
 import ./code
 import ./encoder
+import ./model
+import ./proofs/symbols
 import ./rates { Rate }
 
 // Part n + 3 is part n.
@@ -25,6 +29,8 @@ table offsets(rate: Rate, is_spare: Bool) -> [u8] {
 
 // Where one of a part's bits is in the full code.
 pub inline fn position(rate: Rate, number: PartNumber, index: Size) -> Int {
+  claim result == position_of(rate, number, index)
+
   is_spare = number % 3 != 0
   rank = if is_spare { 2 * index + number % 3 - 1 } else { index }
   in_period = offsets(rate, is_spare)
@@ -34,7 +40,9 @@ pub inline fn position(rate: Rate, number: PartNumber, index: Size) -> Int {
 // The number of bits in a part of a frame of this many bytes.
 pub fn sent_count(rate: Rate, number: PartNumber, frame_size: Int) -> Int {
   require 0 <= frame_size <= 1 << 57
+  claim result == model.place_in_part(rate, number, model.full_size(frame_size))
 
+  proof count_is(rate, number, 8 * frame_size + 6)
   full = rates.sent_count(:one_half, frame_size)
   sent = rates.sent_count(rate, frame_size)
   spare = if rate is :one_half { full } else { full - sent }
@@ -47,6 +55,11 @@ pub fn sent_count(rate: Rate, number: PartNumber, frame_size: Int) -> Int {
 
 // The size of the frame whose part has this many bits, if there is one.
 pub fn frame_size(rate: Rate, number: PartNumber, bit_count: Size) -> Size? {
+  claim if result is some(size) { sent_count(rate, number, size) == bit_count }
+  claim every size: Size {
+    if sent_count(rate, number, size) == bit_count { result == size }
+  }
+
   // One more bit would be past the frame's last step, but by less than a byte's steps.
   steps = position(rate, number, bit_count) / 2
   size = try Size.of((steps - code.memory) / 8)
@@ -54,14 +67,30 @@ pub fn frame_size(rate: Rate, number: PartNumber, bit_count: Size) -> Size? {
 }
 
 pub fn encode(rate: Rate, number: PartNumber, frame: [u8]) -> Bits {
-  if number % 3 == 0 { return encoder.encode(rate, frame) }
+  claim result.size == sent_count(rate, number, frame.size)
+  claim model.sends_part(rate, number, frame, result)
+
+  if number % 3 == 0 {
+    sent = encoder.encode(rate, frame)
+    proof first_part_is_sent(rate, number, frame, sent)
+    return sent
+  }
 
   full = encoder.encode(:one_half, frame)
   size = sent_count(rate, number, frame.size)
   var bytes = List.filled(size.ceil_div(8), u8(0))
   for index in 0..size {
-    bytes[index / 8] |= u8(full.is_one(position(rate, number, index))) << (7 - index % 8)
+    invariant every k in 0..8 * bytes.size {
+      model.bit_at(bytes, k) == (k < index and is_picked(rate, number, full.bytes, k))
+    }
+
+    proof position_is_inside(rate, number, index, model.full_size(frame.size))
+    is_one = full.is_one(position(rate, number, index))
+    spec before = bytes
+    bytes[index / 8] |= u8(is_one) << (7 - index % 8)
+    proof one_more_bit(before, bytes, index, is_one)
   }
 
+  proof picked_part_is_sent(rate, number, frame, full, Bits { bytes, size })
   Bits { bytes, size }
 }
