@@ -123,6 +123,10 @@ pub fn encode_part(rate: Rate, report: [u8], number: PartNumber) -> Bits {
 // `reset(rate)` for each report, and it only allocates when a report is longer than any before.
 pub type Gathering = gatherings.Gathering
 
+// A part's number and what was heard of it. It's only for claims, which can read the parts that a
+// gathering has `accepted`.
+pub type Part = model.Part
+
 // Why a gathering refused a part: :wrong_length, or :too_many_parts once it has 1,000.
 pub type PartRefusal = gatherings.PartRefusal
 

@@ -262,12 +262,42 @@ pub spec fn place_in_part(rate: Rate, number: Int, position: Int) -> Int {
   place_in_part(rate, number, position - 1) + Int(is_in_part(rate, number, position - 1))
 }
 
+pub spec fn part_size(rate: Rate, number: Int, frame_size: Int) -> Int {
+  place_in_part(rate, number, full_size(frame_size))
+}
+
 // These are all the bits of one of a frame's parts.
 pub spec fn sends_part(rate: Rate, number: Int, frame: [u8], sent: Bits) -> Bool {
-  sent.size == place_in_part(rate, number, full_size(frame.size))
-    and every position in 0..full_size(frame.size) {
-      if is_in_part(rate, number, position) {
-        bit_at(sent.bytes, place_in_part(rate, number, position)) == full_bit(frame, position)
-      }
+  sent.size == part_size(rate, number, frame.size) and every position in 0..full_size(frame.size) {
+    if is_in_part(rate, number, position) {
+      bit_at(sent.bytes, place_in_part(rate, number, position)) == full_bit(frame, position)
     }
+  }
+}
+
+pub spec data Part { number: Int, received: List<Confidence> }
+
+// What a part says about a bit of the full code.
+pub spec fn heard_in(rate: Rate, part: Part, position: Int) -> Int {
+  claim -15 <= result <= 15
+
+  at = place_in_part(rate, part.number, position)
+  if is_in_part(rate, part.number, position) and at < part.received.size {
+    part.received[at]
+  } else {
+    0
+  }
+}
+
+pub spec fn total_heard(rate: Rate, parts: [Part], position: Int) -> Int {
+  parts.sum(part => heard_in(rate, part, position))
+}
+
+pub spec fn limited(sum: Int) -> Int { max(-15, min(sum, 15)) }
+
+// Each bit of the full code has the exact sum of what was heard of it, and only that is limited.
+pub spec fn is_gathered(rate: Rate, parts: [Part], full: [Confidence]) -> Bool {
+  every position in 0..full.size {
+    full[position] == limited(total_heard(rate, parts, position))
+  }
 }

@@ -40,7 +40,7 @@ pub inline fn position(rate: Rate, number: PartNumber, index: Size) -> Int {
 // The number of bits in a part of a frame of this many bytes.
 pub fn sent_count(rate: Rate, number: PartNumber, frame_size: Int) -> Int {
   require 0 <= frame_size <= 1 << 57
-  claim result == model.place_in_part(rate, number, model.full_size(frame_size))
+  claim result == model.part_size(rate, number, frame_size)
 
   proof count_is(rate, number, 8 * frame_size + 6)
   full = rates.sent_count(:one_half, frame_size)
@@ -55,9 +55,11 @@ pub fn sent_count(rate: Rate, number: PartNumber, frame_size: Int) -> Int {
 
 // The size of the frame whose part has this many bits, if there is one.
 pub fn frame_size(rate: Rate, number: PartNumber, bit_count: Size) -> Size? {
-  claim if result is some(size) { sent_count(rate, number, size) == bit_count }
-  claim every size: Size {
-    if sent_count(rate, number, size) == bit_count { result == size }
+  claim if result is some(size) { model.part_size(rate, number, size) == bit_count }
+  claim every size: Int {
+    if size >= 0 and model.part_size(rate, number, size) == bit_count { result == size }
+  } by {
+    if size >= 0 { count_is(rate, number, 8 * size + 6) }
   }
 
   // One more bit would be past the frame's last step, but by less than a byte's steps.
