@@ -1,12 +1,16 @@
-// What's proved of the bytes that `Decoder.decode` returns. It lends them from its buffer, and such
-// a function can't have claims, so they're made here, of functions that call it. Each holds for any
-// decoder, whatever is in its buffers.
+// What's proved of the bytes that `Decoder.decode` and `decode_gathering` return. They lend them
+// from a buffer, and such a function can't have claims, so they're made here, of functions that
+// call them. Each holds for any decoder, whatever is in its buffers.
 
 import ./codec/frames
 import ./codec/model
 import ./codec/proofs/best
 import ./codec/proofs/sending
-import ./glacier { Confidence, Decoder, Rate, Refusal, bit_count, encode, report_size }
+import ./codec/proofs/topping_up
+import ./glacier {
+  Confidence, Decoder, Gathering, PartNumber, PartRefusal, Rate, Refusal, bit_count, encode,
+  encode_part, part_bit_count, report_size,
+}
 
 pub fn decode(edit decoder: Decoder, rate: Rate, received: [Confidence]) -> List<u8> fails Refusal {
   claim (fails :wrong_length) == (report_size(rate, received.size) is none)
@@ -32,6 +36,17 @@ pub fn decode(edit decoder: Decoder, rate: Rate, received: [Confidence]) -> List
 
 pub type Strength = Confidence where it > 0
 
+fn hear(sent: glacier.Bits, strengths: [Strength]) -> List<Confidence> {
+  require strengths.size == sent.size
+  claim model.is_noiseless(sent, result)
+
+  List.filled_by(sent.size, index => if sent.is_one(index) {
+    strengths[index]
+  } else {
+    -strengths[index]
+  })
+}
+
 // Without noise, every report comes back exactly, at every rate and however faintly each bit is
 // heard.
 pub fn round_trip(
@@ -44,12 +59,7 @@ pub fn round_trip(
   claim succeeds and result == report
 
   sent = encode(rate, report)
-  received: List<Confidence> = List.filled_by(sent.size, index => if sent.is_one(index) {
-    strengths[index]
-  } else {
-    -strengths[index]
-  })
-
+  received = hear(sent, strengths)
   proof sending.noiseless_is_clean(rate, received, frames.seal(report), sent)
   proof best.clean_is_decoded(rate, received, frames.seal(report))
   decode(edit decoder, rate, received)
@@ -93,4 +103,115 @@ pub fn encoding_returns(rate: Rate, report: [u8]) -> glacier.Bits {
   claim terminates
 
   encode(rate, report)
+}
+
+// This says what `decode` does, of the gathering's limited sums at :one_half.
+pub fn decode_gathering(edit decoder: Decoder, gathering: Gathering) -> List<u8> fails Refusal {
+  spec full = gathering.confidences
+
+  claim (fails :wrong_length) == (gathering.part_count == 0)
+  claim if succeeds { result.size == gathering.size }
+  claim never panics
+  claim terminates
+
+  claim if model.is_silent(full) { fails }
+  claim if succeeds { model.is_decoded(:one_half, full, frames.seal(result)) }
+  claim every report: List<u8> {
+    if report.size == gathering.size
+        and not model.is_silent(full)
+        and model.is_decoded(:one_half, full, frames.seal(report)) {
+      succeeds and result == report
+    }
+  }
+
+  prove if gathering.size is some(size) { bit_count(:one_half, size) == full.size }
+  copy decoder.decode_gathering(gathering)
+}
+
+// Gatherings that accepted the same parts give the same answer, whatever the order, and whatever
+// else they or their decoders have done.
+pub fn gatherings_agree(
+  edit one: Decoder,
+  edit another: Decoder,
+  a: Gathering,
+  b: Gathering,
+) -> Bool {
+  proved require a.rate == b.rate and is_permutation(a.accepted, b.accepted)
+  claim result
+
+  proof topping_up.order_is_ignored(a, b)
+  first = decode_gathering(edit one, a) catch refusal {
+    _ = decode_gathering(edit another, b) catch again { return again == refusal }
+    return false
+  }
+
+  second = decode_gathering(edit another, b) catch _ { return false }
+  first == second
+}
+
+// Part 0 alone gives the answer that `decode` gives for it.
+pub fn first_part_agrees(
+  edit decoder: Decoder,
+  edit gathering: Gathering,
+  rate: Rate,
+  received: [Confidence],
+) -> Bool {
+  claim result
+
+  gathering.reset(rate)
+  proof topping_up.first_part_fits(gathering, received.size)
+  gathering.add(0, received) catch refusal {
+    _ = decode(edit decoder, rate, received) catch again {
+      return refusal is :wrong_length and again is :wrong_length
+    }
+
+    return false
+  }
+
+  proof topping_up.first_part_is_alike(gathering, received)
+  prove gathering.size == report_size(rate, received.size)
+  first = decode_gathering(edit decoder, gathering) catch refusal {
+    report = decode(edit decoder, rate, received) catch again { return again == refusal }
+    prove model.is_decoded(:one_half, gathering.confidences, frames.seal(report))
+    return false
+  }
+
+  second = decode(edit decoder, rate, received) catch _ { return false }
+  first == second
+}
+
+// A part that's sent, and how strongly each of its bits is heard.
+pub data Transmission { number: PartNumber, strengths: List<Strength> }
+
+// Without noise, any of a report's parts that include part 0 give that report back.
+pub fn parts_round_trip(
+  edit decoder: Decoder,
+  edit gathering: Gathering,
+  rate: Rate,
+  report: [u8],
+  transmissions: [Transmission],
+) -> List<u8> fails Refusal | PartRefusal {
+  require transmissions.size <= 1000, transmissions.any(each => each.number % 3 == 0)
+  require transmissions.all(
+    each => each.strengths.size == part_bit_count(rate, report.size, each.number)
+  )
+  claim succeeds and result == report
+
+  spec frame = frames.seal(report)
+  gathering.reset(rate)
+  for done, transmission in transmissions {
+    invariant gathering.rate == rate and gathering.part_count == done
+    invariant done == 0 or gathering.size == report.size
+    invariant every k in 0..done { gathering.accepted[k].number == transmissions[k].number }
+    invariant every part in gathering.accepted { topping_up.is_part_clean(rate, part, frame) }
+
+    sent = encode_part(rate, report, transmission.number)
+    received = hear(sent, transmission.strengths)
+    proof topping_up.noiseless_part_is_clean(rate, transmission.number, received, frame, sent)
+    prove gathering.fits(report.size, transmission.number, received.size)
+    gathering.add(transmission.number, received)
+  }
+
+  proof topping_up.clean_parts_are_decoded(gathering, frame)
+  decode_gathering(edit decoder, gathering)
 }

@@ -142,6 +142,18 @@ pub spec fn is_clean(rate: Rate, received: [Confidence], frame: [u8]) -> Bool {
   }
 }
 
+// Something is heard of this step, and nothing that's heard of it is wrong.
+pub spec fn is_step_evident(rate: Rate, received: [Confidence], step: Int, register: Int) -> Bool {
+  (heard(rate, received, step, 0) != 0 or heard(rate, received, step, 1) != 0)
+    and step_cost(rate, received, step, register) == 0
+}
+
+pub spec fn is_evident(rate: Rate, received: [Confidence], frame: [u8]) -> Bool {
+  every step in 0..8 * frame.size + 6 {
+    is_step_evident(rate, received, step, register_at(frame, step))
+  }
+}
+
 // The plain Viterbi decoder's metric: the least that a path pays to be in this state after this
 // many steps. It starts in state 0, so for six steps the bit that leaves the state can only be 0.
 pub spec fn metric(rate: Rate, received: [Confidence], steps: Int, state: Int) -> Int {

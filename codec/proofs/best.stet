@@ -1,7 +1,7 @@
 // The plain decoder's frame scores best of all, and without noise it's the one that was sent.
 
 import ../model {
-  bit_at, came_from, is_clean, is_decoded, is_step_clean, metric, path_cost, register_at, score,
+  bit_at, came_from, is_decoded, is_evident, is_step_evident, metric, path_cost, register_at, score,
   state_after, step_cost, traced,
 }
 import ../rates { Rate }
@@ -17,26 +17,42 @@ pub proof fn decoded_scores_best(rate: Rate, received: [Confidence], frame: [u8]
   no_path_pays_less(rate, received, other, 8 * frame.size + 6)
 }
 
-proof fn only_clean_is_decoded(rate: Rate, received: [Confidence], sent: [u8], frame: [u8]) {
-  require is_clean(rate, received, sent), is_decoded(rate, received, frame), sent.size == frame.size
+proof fn only_evident_is_decoded(rate: Rate, received: [Confidence], sent: [u8], frame: [u8]) {
+  require is_evident(rate, received, sent),
+    is_decoded(rate, received, frame),
+    sent.size == frame.size
   claim frame == sent
 
   decoded_scores_best(rate, received, frame, sent)
-  clean_is_free(rate, received, sent, 8 * sent.size + 6)
-  free_is_clean(rate, received, sent, frame, 8 * sent.size + 6)
+  evident_is_free(rate, received, sent, 8 * sent.size + 6)
+  free_is_evident(rate, received, sent, frame, 8 * sent.size + 6)
   prove every index in 0..frame.size { frame[index] == sent[index] } by {
     byte_has_bits(frame, index)
     byte_has_bits(sent, index)
   }
 }
 
-pub proof fn clean_is_decoded(rate: Rate, received: [Confidence], sent: [u8]) {
-  require is_clean(rate, received, sent)
+pub proof fn evident_is_decoded(rate: Rate, received: [Confidence], sent: [u8]) {
+  require is_evident(rate, received, sent)
   claim is_decoded(rate, received, sent)
 
   frame = range_list(0, sent.size)
     .map(index => u8.wrap(model.traced_byte(rate, received, 8 * sent.size + 6, 0, 8 * index + 8)))
-  only_clean_is_decoded(rate, received, sent, frame)
+  only_evident_is_decoded(rate, received, sent, frame)
+}
+
+pub proof fn clean_is_decoded(rate: Rate, received: [Confidence], sent: [u8]) {
+  require model.is_clean(rate, received, sent)
+  claim is_decoded(rate, received, sent)
+
+  prove every step in 0..8 * sent.size + 6 {
+    is_step_evident(rate, received, step, register_at(sent, step))
+  } by {
+    prove model.is_step_clean(rate, received, step, register_at(sent, step))
+    prove model.is_sent(rate, step, 0) or model.is_sent(rate, step, 1)
+  }
+
+  evident_is_decoded(rate, received, sent)
 }
 
 pub proof fn byte_has_bits(frame: [u8], index: Int) {
@@ -125,7 +141,7 @@ proof fn decoded_pays_metric(rate: Rate, received: [Confidence], frame: [u8], st
 }
 
 // Of the two ways out of a state, only the one that was sent is free.
-proof fn only_clean_step_is_free(
+proof fn only_evident_step_is_free(
   rate: Rate,
   received: [Confidence],
   step: Int,
@@ -133,28 +149,34 @@ proof fn only_clean_step_is_free(
   other: Int,
 ) {
   require step >= 0, 0 <= sent < 128, 0 <= other < 128, sent / 2 == other / 2
-  require is_step_clean(rate, received, step, sent)
+  require is_step_evident(rate, received, step, sent)
   claim (step_cost(rate, received, step, other) == 0) == (other == sent)
 
   symbols.end_bits_flip_both(sent / 2)
 }
 
-proof fn clean_is_free(rate: Rate, received: [Confidence], sent: [u8], steps: Int) {
-  require is_clean(rate, received, sent), 0 <= steps <= 8 * sent.size + 6
+proof fn evident_is_free(rate: Rate, received: [Confidence], sent: [u8], steps: Int) {
+  require is_evident(rate, received, sent), 0 <= steps <= 8 * sent.size + 6
   claim path_cost(rate, received, sent, steps) == 0
 
-  if steps > 0 { clean_is_free(rate, received, sent, steps - 1) }
+  if steps > 0 { evident_is_free(rate, received, sent, steps - 1) }
 }
 
-proof fn free_is_clean(rate: Rate, received: [Confidence], sent: [u8], frame: [u8], steps: Int) {
-  require is_clean(rate, received, sent), 0 <= steps <= 8 * sent.size + 6
+proof fn free_is_evident(rate: Rate, received: [Confidence], sent: [u8], frame: [u8], steps: Int) {
+  require is_evident(rate, received, sent), 0 <= steps <= 8 * sent.size + 6
   require path_cost(rate, received, frame, steps) == 0
   claim every step in 0..steps { bit_at(frame, step) == bit_at(sent, step) }
   claim every step in 0..steps + 1 { state_after(frame, step) == state_after(sent, step) }
 
   if steps > 0 {
     last = steps - 1
-    free_is_clean(rate, received, sent, frame, last)
-    only_clean_step_is_free(rate, received, last, register_at(sent, last), register_at(frame, last))
+    free_is_evident(rate, received, sent, frame, last)
+    only_evident_step_is_free(
+      rate,
+      received,
+      last,
+      register_at(sent, last),
+      register_at(frame, last),
+    )
   }
 }

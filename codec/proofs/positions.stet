@@ -30,7 +30,7 @@ proof fn spares_are_the_rest(rate: Rate, at: Int) {
   if at > 0 { spares_are_the_rest(rate, at - 1) }
 }
 
-pub proof fn place_is(rate: Rate, number: PartNumber, at: Int) {
+pub proof fn place_is(rate: Rate, number: Int, at: Int) {
   require at >= 0
   claim model.spares_before(rate, at) >= 0
   claim model.place_in_part(rate, number, at) == match number % 3 {
@@ -42,7 +42,7 @@ pub proof fn place_is(rate: Rate, number: PartNumber, at: Int) {
   if at > 0 { place_is(rate, number, at - 1) }
 }
 
-proof fn count_is(rate: Rate, number: PartNumber, steps: Int) {
+pub proof fn count_is(rate: Rate, number: Int, steps: Int) {
   spec sent = steps + (steps + rate.period - 1) / rate.period
   spec spare = if rate is :one_half { 2 * steps } else { 2 * steps - sent }
 

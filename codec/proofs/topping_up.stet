@@ -1,0 +1,215 @@
+// What the plain decoder makes of a gathering's sums.
+
+import ../bits { Bits }
+import ../frames
+import ../gatherings { Gathering }
+import ../model {
+  Part, came_from, full_bit, full_size, heard, heard_in, is_decoded, is_in_part, is_silent, metric,
+  place_in_part, total_heard, traced,
+}
+import ../parts { PartNumber }
+import ../rates { Rate }
+import ../soft { Confidence }
+import ./best
+import ./symbols
+
+proof fn full_code_is_heard(full: [Confidence], step: Int) {
+  require 0 <= step, 2 * step + 1 < full.size
+  claim heard(:one_half, full, step, 0) == full[2 * step]
+  claim heard(:one_half, full, step, 1) == full[2 * step + 1]
+
+  symbols.count_is(:one_half, step)
+}
+
+// The order of the parts
+
+pub proof fn order_is_ignored(a: Gathering, b: Gathering) {
+  require a.rate == b.rate, is_permutation(a.accepted, b.accepted)
+  claim a.size == b.size and a.confidences == b.confidences
+
+  permutation_size(a.accepted, b.accepted)
+  if a.size is some(a_size) and b.size is some(b_size) {
+    first = a.accepted[0]
+    prove b.accepted.has(first)
+    parts.count_is(a.rate, first.number, 8 * (a_size + frames.checksum_size) + 6)
+    parts.count_is(a.rate, first.number, 8 * (b_size + frames.checksum_size) + 6)
+    prove a_size == b_size by { cases a.rate }
+  }
+
+  prove every at in 0..a.confidences.size { a.confidences[at] == b.confidences[at] } by {
+    permutation_sum(a.accepted, b.accepted, part => heard_in(a.rate, part, at))
+  }
+}
+
+// Part 0 alone
+
+pub proof fn first_part_fits(gathering: Gathering, length: Int) {
+  require gathering.size is none
+  claim every size: Size {
+    gathering.fits(size, 0, length)
+      == (rates.sent_count(gathering.rate, size + frames.checksum_size) == length)
+  } by {
+    parts.count_is(gathering.rate, 0, 8 * (size + frames.checksum_size) + 6)
+  }
+}
+
+// The same is heard of each symbol in the first steps, at this rate and in the full code.
+spec fn are_alike(rate: Rate, received: [Confidence], full: [Confidence], steps: Int) -> Bool {
+  every step in 0..steps {
+    heard(rate, received, step, 0) == heard(:one_half, full, step, 0)
+      and heard(rate, received, step, 1) == heard(:one_half, full, step, 1)
+  }
+}
+
+proof fn metrics_match(
+  rate: Rate,
+  received: [Confidence],
+  full: [Confidence],
+  steps: Int,
+  state: Int,
+) {
+  require are_alike(rate, received, full, steps)
+  claim metric(rate, received, steps, state) == metric(:one_half, full, steps, state)
+  claim came_from(rate, received, steps, state) == came_from(:one_half, full, steps, state)
+
+  if steps > 0 {
+    metrics_match(rate, received, full, steps - 1, state / 2)
+    metrics_match(rate, received, full, steps - 1, state / 2 + 32)
+  }
+}
+
+proof fn paths_match(
+  rate: Rate,
+  received: [Confidence],
+  full: [Confidence],
+  steps: Int,
+  state: Int,
+  earlier: Int,
+) {
+  require are_alike(rate, received, full, steps)
+  claim traced(rate, received, steps, state, earlier)
+    == traced(:one_half, full, steps, state, earlier)
+  decreases max(steps - earlier, 0)
+
+  if steps > earlier {
+    metrics_match(rate, received, full, steps, state)
+    paths_match(rate, received, full, steps - 1, came_from(rate, received, steps, state), earlier)
+  }
+}
+
+pub proof fn first_part_is_alike(gathering: Gathering, received: [Confidence]) {
+  spec (rate, full) = (gathering.rate, gathering.confidences)
+
+  require gathering.accepted == [Part { number: 0, received }]
+
+  claim is_silent(full) == is_silent(received)
+  claim every frame: List<u8> {
+    if full_size(frame.size) == full.size {
+      is_decoded(:one_half, full, frame) == is_decoded(rate, received, frame)
+    }
+  }
+
+  part = Part { number: 0, received }
+  end = full.size / 2
+  prove received.size == place_in_part(rate, 0, full.size)
+  prove every at in 0..full.size { full[at] == heard_in(rate, part, at) }
+  prove every step in 0..end {
+    heard(rate, received, step, 0) == heard(:one_half, full, step, 0)
+      and heard(rate, received, step, 1) == heard(:one_half, full, step, 1)
+  } by {
+    full_code_is_heard(full, step)
+    parts.place_is(rate, 0, 2 * step)
+    parts.place_is(rate, 0, 2 * step + 1)
+  }
+
+  prove every earlier: Int {
+    traced(rate, received, end, 0, earlier) == traced(:one_half, full, end, 0, earlier)
+  } by {
+    paths_match(rate, received, full, end, 0, earlier)
+  }
+
+  if is_silent(full) {
+    prove every index in 0..received.size { received[index] == 0 } by {
+      parts.position_is_inside(rate, 0, index, full.size)
+      prove full[parts.position_of(rate, 0, index)] == received[index]
+    }
+  }
+}
+
+// Parts without noise
+
+// The receiver leans the right way on this bit, however faintly, if it has been heard at all.
+spec fn leans_right(frame: [u8], at: Int, confidence: Int, is_heard: Bool) -> Bool {
+  if is_heard {
+    confidence != 0 and (confidence > 0) == full_bit(frame, at)
+  } else {
+    confidence == 0
+  }
+}
+
+pub spec fn is_part_clean(rate: Rate, part: Part, frame: [u8]) -> Bool {
+  opaque
+
+  every at in 0..full_size(frame.size) {
+    leans_right(frame, at, heard_in(rate, part, at), is_in_part(rate, part.number, at))
+  }
+}
+
+pub proof fn noiseless_part_is_clean(
+  rate: Rate,
+  number: PartNumber,
+  received: [Confidence],
+  frame: [u8],
+  sent: Bits,
+) {
+  spec part = Part { number, received }
+
+  require model.sends_part(rate, number, frame, sent), model.is_noiseless(sent, received)
+
+  claim is_part_clean(rate, part, frame)
+
+  prove every at in 0..full_size(frame.size) {
+    leans_right(frame, at, heard_in(rate, part, at), is_in_part(rate, number, at))
+  } by {
+    parts.place_grows(rate, number, at, full_size(frame.size))
+  }
+}
+
+proof fn clean_sum_leans_right(rate: Rate, accepted: [Part], frame: [u8], at: Int) {
+  require 0 <= at < full_size(frame.size),
+    every part in accepted { is_part_clean(rate, part, frame) }
+  claim leans_right(frame, at, total_heard(rate, accepted, at), any part in accepted {
+    is_in_part(rate, part.number, at)
+  })
+
+  if accepted.last() is some(last) {
+    clean_sum_leans_right(rate, accepted[..accepted.size - 1], frame, at)
+    prove leans_right(frame, at, heard_in(rate, last, at), is_in_part(rate, last.number, at)) by {
+      unfold is_part_clean(rate, last, frame)
+    }
+  }
+}
+
+// Part 0 has a symbol of every step, and no other part can cancel it.
+pub proof fn clean_parts_are_decoded(gathering: Gathering, frame: [u8]) {
+  spec (rate, full) = (gathering.rate, gathering.confidences)
+
+  require full.size == full_size(frame.size)
+  require every part in gathering.accepted { is_part_clean(rate, part, frame) }
+  require any part in gathering.accepted { part.number % 3 == 0 }
+
+  claim is_decoded(:one_half, full, frame) and not is_silent(full)
+
+  prove every step in 0..8 * frame.size + 6 {
+    model.is_step_evident(:one_half, full, step, model.register_at(frame, step))
+  } by {
+    full_code_is_heard(full, step)
+    clean_sum_leans_right(rate, gathering.accepted, frame, 2 * step)
+    clean_sum_leans_right(rate, gathering.accepted, frame, 2 * step + 1)
+    prove model.is_sent(rate, step, 0) or model.is_sent(rate, step, 1)
+    prove full[2 * step] != 0 or full[2 * step + 1] != 0
+  }
+
+  best.evident_is_decoded(:one_half, full, frame)
+  prove model.is_step_evident(:one_half, full, 0, model.register_at(frame, 0))
+}
