@@ -1,7 +1,8 @@
 # glacier
 Error correction for faint reports from probes buried in ice. It adds a checksum to a report, encodes
-it with a punctured convolutional code, and recovers it with a soft-decision Viterbi decoder. The
-module `ice` simulates a link that fades as the probe drifts.
+it with a punctured convolutional code, and recovers it with a soft-decision Viterbi decoder. A
+report that's refused can be topped up with more bits. The module `ice` simulates a link that fades
+as the probe drifts.
 
 ## Using it
 Add the package to your project with `stet add PATH_TO_THIS_FOLDER probes/glacier`. That checks the
@@ -36,16 +37,77 @@ fn main() {
 | `rate_for(snr_db, size)` | Picks a rate that loses at most about one in 1,000 reports of `size` bytes on a steady link, if any does (see below). With no size, it picks for 64 bytes. |
 | `bit_count(rate, size)`, `report_size(rate, bits)` | Convert between a report's bytes and the bits sent for it. |
 
-There are four programs in examples/. Build and run one like this:
+There are five programs in examples/. Build and run one like this:
 
     stet build examples/season.stet -o tmp/season && tmp/season
 
 season.stet follows a drifting probe for 120 days, speed.stet times the codec, losses.stet measures
-how many reports each rate loses, and replay.stet is the load that the package is tuned on.
+how many reports each rate loses, top_up.stet compares topping up with resending, and replay.stet is
+the load that the package is tuned on.
+
+## Topping up a refused report
+A probe can send a report in numbered parts, and the receiver can gather what it hears until the
+report comes through.
+
+```stet
+import probes/glacier { Confidence, Decoder, Gathering, Rate }
+import probes/glacier/ice { Channel, Site }
+
+fn main() {
+  rate = Rate.seven_eighths
+  var channel = Channel.new(Site { snr_db: -3.0 }, 7), received = List<Confidence>()
+  var decoder = Decoder.new(), gathering = Gathering.new(rate)
+
+  for reading in ["pressure=612kPa", "pressure=615kPa"] {
+    gathering.reset(rate)
+    for number in 0..6 {
+      // The probe sends the part that it's asked for.
+      channel.transmit(glacier.encode_part(rate, reading, number), edit received)
+
+      // The receiver adds it, and asks for the next one if the report is still refused.
+      gathering.add(number, received)
+      report = decoder.decode_gathering(gathering) catch refusal {
+        Console.print("After part {number}: {refusal}")
+        continue
+      }
+
+      Console.print("{report.utf8_lossy()} in {gathering.bit_count} bits")
+      break
+    }
+  }
+}
+```
+
+| Call | What it does |
+|-|-|
+| `encode_part(rate, report, number)` | Returns the `Bits` to send for a part, numbered from 0. |
+| `part_bit_count(rate, size, number)` | Says how many bits that part takes, for a report of `size` bytes. |
+| `Gathering.new(rate)` | Starts an empty gathering. |
+| `gathering.add(number, received)` | Takes one `Confidence` for each of the part's bits. It fails with a `PartRefusal`, and changes nothing, if it already has 1,000 parts (`:too_many_parts`), or if no report gives the part that length, or the fixed size doesn't (`:wrong_length`). |
+| `gathering.size`, `.part_count`, `.bit_count` | The report's size, which is none until the first accepted part fixes it, and how many parts and bits have been accepted. |
+| `decoder.decode_gathering(gathering)` | Returns the report or fails as `decode` does, and leaves the gathering as it was. An empty one is `:wrong_length`. |
+| `gathering.reset(rate)` | Empties it for the next report, and keeps its room. |
+
+The full code is what `:one_half` sends. Part 0 is what `encode` gives at the rate. The spare bits
+are the rest of the full code, or all of it at `:one_half`. Part 1 is the first, third, fifth and so
+on of those, part 2 is the others, and part n + 3 is part n.
+
+Parts may come in any order, any may be missing, and one that's added twice counts twice. Each bit
+of the full code gets the exact sum of what was heard of it. Those sums, limited to -15 through 15,
+are decoded at `:one_half`. A gathering takes 48 bytes for each byte of the frame, however many
+parts it has.
+
+**Each decoding is another chance in 2^32 of a wrong report.** So decoding after each of six parts
+takes six such chances.
+
+On top_up.stet's fading link, with up to six transmissions each, resending delivers 629 of 1,000
+reports in 1.86 million bits. Topping up delivers 997 in 0.91 million.
 
 ## Limits
 - The caller supplies a report's rate and exactly its bits. Nothing that's sent says which rate it
   is, or where a report starts and ends.
+- Asking the probe for a part, and knowing which report and part was heard, are the caller's job. A
+  gathering accepts any part of the right length, even another report's.
 - Bits aren't interleaved, so a brief dropout or a deep fade can lose a report. Ten unheard bits in
   a row lose 84% of reports at `:seven_eighths`, and sixteen lose 62% at `:one_half`.
 - Tied paths aren't tried against the checksum, since each try is another chance for a wrong report.
@@ -94,6 +156,8 @@ of which 8 MB are one log's confidences.
 | Send it over the ice | about 0.9 µs |
 | Decode it, if it has no errors | under 0.1 µs |
 | Decode it by the search | about 1 µs |
+| Encode its part 1 or 2, at `:seven_eighths` | about 1.6 µs |
+| Add one of those parts, or part 0, to a gathering | under 1 µs |
 
 A channel's noise is what `random.new(seed)` gives from `normal()`. It's made 2,048 draws at a time,
 so a channel takes 10 KB and a few microseconds to start. Keep one for each link. The channel
@@ -102,9 +166,10 @@ call. That relies on how Stet's `random` makes its numbers, and the tests in lin
 changes.
 
 ## What's proved, checked and tested
-The claims on `decode` are in proved.stet, and hold for any decoder, whatever it decoded before.
-"The plain decoder" is the one in codec/model.stet, which works a bit at a time with exact integers
-and calls none of the package's code. The lemmas are in codec/proofs/ and link/proofs/.
+The claims on `decode` and `decode_gathering` are in proved.stet, and hold for any decoder, whatever
+it decoded before. "The plain decoder" is the one in codec/model.stet, which works a bit at a time
+with exact integers and calls none of the package's code. The lemmas are in codec/proofs/ and
+link/proofs/.
 
 **Proved**
 - Without noise, every report comes back exactly, at every rate and however faintly each bit is
@@ -122,6 +187,19 @@ and calls none of the package's code. The lemmas are in codec/proofs/ and link/p
 - `encode` and `decode` always return, and never panic, as long as memory lasts.
 - The search, its traceback and the direct read never allocate. Between runs of the search, the list
   of choices may grow, but never past a row for each byte of the frame.
+- `encode_part` gives exactly `part_bit_count` bits, and they're the model's.
+- A gathering refuses a part as too many just when it has 1,000. Otherwise it accepts a part just
+  when a report gives it that length, and no other size has been fixed. A refused part changes
+  nothing, and the counts are those of the accepted parts.
+- A gathering holds the exact sums of the parts accepted since it was emptied, and they never
+  overflow. `decode_gathering` returns a report just when the plain decoder finds it, and its right
+  checksum, in the limited sums at `:one_half`, unless they're all 0. It says `:wrong_length` just
+  when the gathering is empty. It and `add` always return, and never panic, as long as memory lasts.
+- Gatherings at one rate that accepted the same parts, in any order, give the same answer. Decoding
+  only reads a gathering, so it can't change a later answer.
+- Part 0 alone gives just the report or refusal that `decode` gives for it.
+- Without noise, any of a report's parts that include part 0 give it back, up to 1,000 of them, at
+  every rate and however faintly each bit is heard.
 - A weaker link never gets a higher rate from `rate_for`. Nor does a longer report, *if* its margin
   is no smaller, and both margins are from 0 to 12 dB.
 - In `ice`, every loop ends, and nothing panics but the checks that are listed below.
@@ -143,6 +221,10 @@ and calls none of the package's code. The lemmas are in codec/proofs/ and link/p
 - That a decoder never allocates for a reception that it has decoded before. That's tested on
   receptions that are read directly, searched or refused, and on ones whose paths don't meet, both
   under and over half a megabyte, with others decoded in between.
+- That a gathering's memory doesn't grow with its parts, and that once it's emptied, gathering and
+  decoding the same parts again allocates nothing. That's tested on reports of up to 500,000 bytes.
+- That topping up gets a noisy report through. test/long_top_up.sh sends 500,000 bytes at each rate,
+  on a link of -1 dB.
 - How much memory a decoder asks for. slow/huge_report.sh decodes a report of 400 MB, and isn't in
   the gate.
 - That a frame without errors does take the direct read, and that the last sent byte is padded with
