@@ -124,7 +124,6 @@ pub fn decode_gathering(edit decoder: Decoder, gathering: Gathering) -> List<u8>
     }
   }
 
-  prove if gathering.size is some(size) { bit_count(:one_half, size) == full.size }
   copy decoder.decode_gathering(gathering)
 }
 
@@ -160,7 +159,11 @@ pub fn first_part_agrees(
 
   gathering.reset(rate)
   proof topping_up.first_part_fits(gathering, received.size)
+
+  // The gathering and the decoder accept the same lengths.
+  prove if report_size(rate, received.size) is some(size) { gathering.fits(size, 0, received.size) }
   gathering.add(0, received) catch refusal {
+    prove refusal is :wrong_length and report_size(rate, received.size) is none
     _ = decode(edit decoder, rate, received) catch again {
       return refusal is :wrong_length and again is :wrong_length
     }
@@ -169,10 +172,21 @@ pub fn first_part_agrees(
   }
 
   proof topping_up.first_part_is_alike(gathering, received)
-  prove gathering.size == report_size(rate, received.size)
+  answers_match(edit decoder, gathering, rate, received)
+}
+
+fn answers_match(
+  edit decoder: Decoder,
+  gathering: Gathering,
+  rate: Rate,
+  received: [Confidence],
+) -> Bool {
+  proved require gathering.size == report_size(rate, received.size)
+  proved require topping_up.decode_alike(rate, received, gathering.confidences)
+  claim result
+
   first = decode_gathering(edit decoder, gathering) catch refusal {
-    report = decode(edit decoder, rate, received) catch again { return again == refusal }
-    prove model.is_decoded(:one_half, gathering.confidences, frames.seal(report))
+    _ = decode(edit decoder, rate, received) catch again { return again == refusal }
     return false
   }
 
@@ -203,12 +217,13 @@ pub fn parts_round_trip(
     invariant gathering.rate == rate and gathering.part_count == done
     invariant done == 0 or gathering.size == report.size
     invariant every k in 0..done { gathering.accepted[k].number == transmissions[k].number }
+
+    // Every part leans the right way on each of its bits, so their sums do too.
     invariant every part in gathering.accepted { topping_up.is_part_clean(rate, part, frame) }
 
     sent = encode_part(rate, report, transmission.number)
     received = hear(sent, transmission.strengths)
     proof topping_up.noiseless_part_is_clean(rate, transmission.number, received, frame, sent)
-    prove gathering.fits(report.size, transmission.number, received.size)
     gathering.add(transmission.number, received)
   }
 

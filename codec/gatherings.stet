@@ -127,7 +127,6 @@ fn add_to_sums(
   claim every at in 0..sums.size { confidences[at] == model.limited(sums[at]) }
 
   for index, confidence in received {
-    invariant every at in 0..sums.size { confidences[at] == model.limited(sums[at]) }
     invariant every at in 0..sums.size {
       is_added = model.place_in_part(rate, number, at) < index
       sums[at] == (old sums)[at] + if is_added { model.heard_in(rate, part, at) } else { 0 }

@@ -88,9 +88,7 @@ pub fn encode(rate: Rate, number: PartNumber, frame: [u8]) -> Bits {
 
     proof position_is_inside(rate, number, index, model.full_size(frame.size))
     is_one = full.is_one(position(rate, number, index))
-    spec before = bytes
     bytes[index / 8] |= u8(is_one) << (7 - index % 8)
-    proof one_more_bit(before, bytes, index, is_one)
   }
 
   proof picked_part_is_sent(rate, number, frame, full, Bits { bytes, size })

@@ -45,13 +45,6 @@ pub proof fn clean_is_decoded(rate: Rate, received: [Confidence], sent: [u8]) {
   require model.is_clean(rate, received, sent)
   claim is_decoded(rate, received, sent)
 
-  prove every step in 0..8 * sent.size + 6 {
-    is_step_evident(rate, received, step, register_at(sent, step))
-  } by {
-    prove model.is_step_clean(rate, received, step, register_at(sent, step))
-    prove model.is_sent(rate, step, 0) or model.is_sent(rate, step, 1)
-  }
-
   evident_is_decoded(rate, received, sent)
 }
 

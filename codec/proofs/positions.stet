@@ -64,8 +64,8 @@ proof fn nth_is_sent(rate: Rate, rank: Int) {
 
   require rank >= 0
 
-  claim at >= 0 and model.is_sent(rate, at / 2, at % 2) by { cases rate }
-  claim model.place(rate, at / 2, at % 2) == rank by { cases rate }
+  claim at >= 0 and model.is_sent(rate, at / 2, at % 2)
+  claim model.place(rate, at / 2, at % 2) == rank
 
   symbols.count_is(rate, at / 2)
 }
@@ -75,8 +75,8 @@ proof fn nth_is_spare(rate: Rate, rank: Int) {
 
   require rank >= 0
 
-  claim at >= 0 and model.is_spare(rate, at) by { cases rate }
-  claim model.spares_before(rate, at) == rank by { cases rate }
+  claim at >= 0 and model.is_spare(rate, at)
+  claim model.spares_before(rate, at) == rank
 
   symbols.count_is(rate, at / 2)
   spares_are_the_rest(rate, at)
@@ -114,8 +114,6 @@ pub proof fn position_is_inside(rate: Rate, number: PartNumber, index: Int, end:
   }
 
   place_is(rate, number, at)
-  prove model.is_in_part(rate, number, at) and model.place_in_part(rate, number, at) == index
-  if end <= at { place_grows(rate, number, end, at) }
 }
 
 // Sending a part
@@ -134,21 +132,11 @@ proof fn first_part_is_sent(rate: Rate, number: PartNumber, frame: [u8], sent: B
     }
   } by {
     place_is(rate, number, at)
-    prove model.is_step_encoded(rate, frame, sent.bytes, at / 2)
   }
 }
 
 spec fn is_picked(rate: Rate, number: Int, full: [u8], index: Int) -> Bool {
   model.bit_at(full, position_of(rate, number, index))
-}
-
-proof fn one_more_bit(before: [u8], after: [u8], index: Int, is_one: Bool) {
-  require 0 <= index < 8 * before.size, after.size == before.size
-  require every k in 0..before.size { k == index / 8 or after[k] == before[k] }
-  require after[index / 8] == before[index / 8] | (u8(is_one) << (7 - index % 8))
-  claim every k in 0..8 * before.size {
-    model.bit_at(after, k) == (model.bit_at(before, k) or (k == index and is_one))
-  }
 }
 
 proof fn picked_part_is_sent(rate: Rate, number: PartNumber, frame: [u8], full: Bits, sent: Bits) {
@@ -170,6 +158,5 @@ proof fn picked_part_is_sent(rate: Rate, number: PartNumber, frame: [u8], full: 
     position_is_inside(rate, number, model.place_in_part(rate, number, at), end)
     symbols.count_is(:one_half, at / 2)
     prove model.is_step_encoded(:one_half, frame, full.bytes, at / 2)
-    prove model.place(:one_half, at / 2, at % 2) == at
   }
 }

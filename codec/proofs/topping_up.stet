@@ -17,8 +17,6 @@ proof fn full_code_is_heard(full: [Confidence], step: Int) {
   require 0 <= step, 2 * step + 1 < full.size
   claim heard(:one_half, full, step, 0) == full[2 * step]
   claim heard(:one_half, full, step, 1) == full[2 * step + 1]
-
-  symbols.count_is(:one_half, step)
 }
 
 // The order of the parts
@@ -27,15 +25,14 @@ pub proof fn order_is_ignored(a: Gathering, b: Gathering) {
   require a.rate == b.rate, is_permutation(a.accepted, b.accepted)
   claim a.size == b.size and a.confidences == b.confidences
 
-  permutation_size(a.accepted, b.accepted)
   if a.size is some(a_size) and b.size is some(b_size) {
     first = a.accepted[0]
-    prove b.accepted.has(first)
     parts.count_is(a.rate, first.number, 8 * (a_size + frames.checksum_size) + 6)
     parts.count_is(a.rate, first.number, 8 * (b_size + frames.checksum_size) + 6)
-    prove a_size == b_size by { cases a.rate }
+    prove a_size == b_size
   }
 
+  // An exact sum is the same in any order.
   prove every at in 0..a.confidences.size { a.confidences[at] == b.confidences[at] } by {
     permutation_sum(a.accepted, b.accepted, part => heard_in(a.rate, part, at))
   }
@@ -97,29 +94,29 @@ proof fn paths_match(
   }
 }
 
+// Both are silent or neither is, and the plain decoder takes the same path through both.
+pub spec fn decode_alike(rate: Rate, received: [Confidence], full: [Confidence]) -> Bool {
+  end = full.size / 2
+  is_silent(full) == is_silent(received) and every earlier: Int {
+    traced(rate, received, end, 0, earlier) == traced(:one_half, full, end, 0, earlier)
+  }
+}
+
 pub proof fn first_part_is_alike(gathering: Gathering, received: [Confidence]) {
   spec (rate, full) = (gathering.rate, gathering.confidences)
 
   require gathering.accepted == [Part { number: 0, received }]
 
-  claim is_silent(full) == is_silent(received)
-  claim every frame: List<u8> {
-    if full_size(frame.size) == full.size {
-      is_decoded(:one_half, full, frame) == is_decoded(rate, received, frame)
-    }
-  }
+  claim decode_alike(rate, received, full)
 
   part = Part { number: 0, received }
   end = full.size / 2
-  prove received.size == place_in_part(rate, 0, full.size)
   prove every at in 0..full.size { full[at] == heard_in(rate, part, at) }
   prove every step in 0..end {
     heard(rate, received, step, 0) == heard(:one_half, full, step, 0)
       and heard(rate, received, step, 1) == heard(:one_half, full, step, 1)
   } by {
-    full_code_is_heard(full, step)
     parts.place_is(rate, 0, 2 * step)
-    parts.place_is(rate, 0, 2 * step + 1)
   }
 
   prove every earlier: Int {
@@ -170,8 +167,6 @@ pub proof fn noiseless_part_is_clean(
 
   prove every at in 0..full_size(frame.size) {
     leans_right(frame, at, heard_in(rate, part, at), is_in_part(rate, number, at))
-  } by {
-    parts.place_grows(rate, number, at, full_size(frame.size))
   }
 }
 
@@ -184,9 +179,6 @@ proof fn clean_sum_leans_right(rate: Rate, accepted: [Part], frame: [u8], at: In
 
   if accepted.last() is some(last) {
     clean_sum_leans_right(rate, accepted[..accepted.size - 1], frame, at)
-    prove leans_right(frame, at, heard_in(rate, last, at), is_in_part(rate, last.number, at)) by {
-      unfold is_part_clean(rate, last, frame)
-    }
   }
 }
 
@@ -206,10 +198,7 @@ pub proof fn clean_parts_are_decoded(gathering: Gathering, frame: [u8]) {
     full_code_is_heard(full, step)
     clean_sum_leans_right(rate, gathering.accepted, frame, 2 * step)
     clean_sum_leans_right(rate, gathering.accepted, frame, 2 * step + 1)
-    prove model.is_sent(rate, step, 0) or model.is_sent(rate, step, 1)
-    prove full[2 * step] != 0 or full[2 * step + 1] != 0
   }
 
   best.evident_is_decoded(:one_half, full, frame)
-  prove model.is_step_evident(:one_half, full, 0, model.register_at(frame, 0))
 }
