@@ -1,5 +1,14 @@
 # Notes
 
+## Open questions
+- Is it all right that a padded part may leave the size open? The ticket says that the size comes
+  from the length. But above `:one_half`, parts 1 and 2 grow by less than 8 bits for each byte, so
+  up to four sizes share a padded length: at `:three_quarters`, 24 bits may be 2, 3 or 4 bytes. A
+  guess would break rules 10, 12 and 14, and refusing the part would waste it. So it's gathered, and
+  later parts settle the size, as any part 0 does. The price is that a report of a few bytes, which
+  exact parts 1 and 2 alone can give by luck, waits for its size. The other choice is to let the
+  caller give the size.
+
 ## What must always hold
 1. Without noise, every report comes back exactly, at every rate.
 2. The decoder's byte metrics never overflow, however long or noisy a report is.
@@ -18,6 +27,9 @@
 12. Without noise, any of a report's parts that include part 0 give that report back, at every rate.
 13. A gathering's memory grows with the report's size, and not with the number of parts. Once it's
     emptied, gathering and decoding the same parts again allocates nothing.
+14. What's heard of the padding never changes an answer.
+15. Decoding a padded reception gives the same report or refusal as decoding it with its padding cut
+    off.
 
 ## Other rules
 - An empty report is allowed, and costs the bits of its checksum and tail.
@@ -26,7 +38,9 @@
 - A receiver that hears every bit as a 0 can't be told from a report that really sends only zeros.
   There is one: 2,923,630,140 zero bytes have a checksum of zero, and are returned like any others.
 - If several paths tie for the best score, the decoder takes one of them, and always the same one.
-- A part whose confidences are all 0 is accepted like any other. It fixes the size, and counts toward
-  the 1,000 parts.
+- A part whose confidences are all 0 is accepted like any other. Its length says as much about the
+  size, and it counts toward the 1,000 parts.
+- While a gathering's size is open, it refuses a part that fits none of the sizes that are left. Its
+  count of bits is that of the smallest of them, and decoding it fails with `:bad_checksum`.
 - A probe that drifts past the largest float stops there. Nothing is heard of it, or of any probe
   that's more than about 10^15 fades away, where the signal's strength is NaN.
