@@ -149,6 +149,15 @@ pub fn Decoder.decode(edit self, rate: Rate, received: [Confidence]) -> edit [u8
   @frame[..size]
 }
 
+// Does the same for a radio that hears whole bytes. After the report's bits come the 0 to 7
+// confidences that make a multiple of 8, and those are ignored.
+pub fn Decoder.decode_padded(edit self, rate: Rate, received: [Confidence]) -> edit [u8]
+    fails Refusal {
+  // Each byte of a report adds more than 8 bits to its part 0, so only one size can fit.
+  sizes = parts.padded_sizes(rate, 0, received.size) else fail :wrong_length
+  @decode(rate, received[..bit_count(rate, sizes.least)])
+}
+
 // Recovers a report from the parts that have been gathered so far. An empty gathering is the wrong
 // length. The result borrows the decoder's buffer.
 pub fn Decoder.decode_gathering(edit self, gathering: Gathering) -> edit [u8] fails Refusal {

@@ -7,6 +7,7 @@ part proofs/positions
 import ./bits { Bits }
 import ./code
 import ./encoder
+import ./frames
 import ./model
 import ./proofs/symbols
 import ./rates { Rate }
@@ -66,6 +67,25 @@ pub fn frame_size(rate: Rate, number: PartNumber, bit_count: Size) -> Size? {
   steps = position(rate, number, bit_count) / 2
   size = try Size.of((steps - code.memory) / 8)
   if sent_count(rate, number, size) == bit_count { size } else { none }
+}
+
+// The number of frame sizes, from 0 up, whose part has at most this many bits.
+fn frames_within(rate: Rate, number: PartNumber, bit_count: Size) -> Int {
+  // Those frames end before the bit that would come next.
+  steps = position(rate, number, bit_count) / 2
+  (steps - code.memory + 8) / 8
+}
+
+// Every size of a report from `least` to `most`, in bytes.
+pub data Sizes { least: Size, most: Size } where least <= most
+
+// The sizes of the reports whose part has this many bits once it's padded to whole bytes, if there
+// are any. There can be several if the part grows by less than 8 bits for each byte of the report.
+pub fn padded_sizes(rate: Rate, number: PartNumber, length: Size) -> Sizes? {
+  if length == 0 or length % 8 != 0 { return none }
+  least = max(frames_within(rate, number, length - 8) - frames.checksum_size, 0)
+  most = frames_within(rate, number, length) - 1 - frames.checksum_size
+  if least <= most { Sizes { least, most } } else { none }
 }
 
 pub fn encode(rate: Rate, number: PartNumber, frame: [u8]) -> Bits {
