@@ -118,8 +118,8 @@ pub fn encode_part(rate: Rate, report: [u8], number: PartNumber) -> Bits {
 }
 
 // What a receiver has heard of one report's parts. Start with `Gathering.new(rate)`, and call
-// `add(number, received)` for each part, in any order. It has the report's `size`, once that's
-// fixed, and the `part_count` and `bit_count` that it has accepted. Keep one, and call
+// `add(number, received)` or `add_padded` for each part, in any order. It has the report's `size`,
+// once that's fixed, and the `part_count` and `bit_count` that it has accepted. Keep one, and call
 // `reset(rate)` for each report, and it only allocates when a report is longer than any before.
 pub type Gathering = gatherings.Gathering
 
@@ -159,8 +159,11 @@ pub fn Decoder.decode_padded(edit self, rate: Rate, received: [Confidence]) -> e
 }
 
 // Recovers a report from the parts that have been gathered so far. An empty gathering is the wrong
-// length. The result borrows the decoder's buffer.
+// length, and one whose size is still open fails its checksum. The result borrows the decoder's
+// buffer.
 pub fn Decoder.decode_gathering(edit self, gathering: Gathering) -> edit [u8] fails Refusal {
+  // Trying each size that fits could take padding for a report's bits.
+  if gathering.part_count > 0 and gathering.size is none { fail :bad_checksum }
   @decode(:one_half, gathering.confidences)
 }
 

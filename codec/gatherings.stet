@@ -2,14 +2,14 @@
 
 import ./frames
 import ./model { Part }
-import ./parts { PartNumber }
+import ./parts { PartNumber, Sizes }
 import ./rates { Rate }
 import ./soft { Confidence, max_confidence }
 
 const max_parts = 1000
 
 pub type PartRefusal =
-  | wrong_length    // No report gives the part this length, or the size that's fixed doesn't.
+  | wrong_length    // No report gives the part this length, or none that fits the earlier parts.
   | too_many_parts  // The gathering is full.
 
 pub PartRefusal is Shown {
@@ -21,25 +21,44 @@ pub PartRefusal is Shown {
   }
 }
 
+const any_size = Sizes { least: 0, most: Size.largest() }
+
+// Up to four sizes share a padded length, and each byte of a report is 16 bits of the full code.
+const max_unsure = 3 * 16
+
+// What's been heard at one position of the full code, and in how many parts.
+data Tally { sum: i16 = 0, count: i16 = 0 }
+
 pub type Gathering {
   pub readonly rate: Rate,
-  // The report's size in bytes, once a part has been accepted.
+  // The report's size in bytes, once the accepted parts fit only one. Until then it's open.
   pub readonly size: Size? = none,
   pub readonly part_count: Int where 0 <= it <= max_parts = 0,
+  // This, `sums` and `confidences` cover the least of `sizes`, so no padding ever reaches them.
   pub readonly bit_count: Int = 0,
+  // The sizes that fit all the accepted parts.
+  sizes: Sizes = any_size,
   // These are exact, since limiting them along the way would make the order of the parts matter.
   sums: List<i16> = [],
   // The sums, limited to a confidence's range. They're a reception at :one_half.
   pub readonly confidences: List<Confidence> = [],
+  // What's heard past the sums, and may yet turn out to be padding, by its position modulo 48.
+  // Keeping it here means that the order of the parts can't change how much room they need.
+  unsure: [Tally; max_unsure] = [Tally {}; max_unsure],
   // Only claims see this, and it takes no memory.
   pub readonly accepted: ProofOnly<List<Part>> = proof_only([]),
 }
-  claim @part_count == @accepted.size and (@size is none) == (@part_count == 0)
-  claim @bit_count == @accepted.sum(part => part.received.size)
-  claim @sums.size
-    == if @size is some(size) { model.full_size(size + frames.checksum_size) } else { 0 }
-  claim every part in @accepted {
-    part.number >= 0 and part.received.size == model.place_in_part(@rate, part.number, @sums.size)
+  claim @part_count == @accepted.size
+  claim every part in @accepted { part.number >= 0 }
+  claim every size: Size { (@sizes.least <= size <= @sizes.most) == @allows(size) }
+  claim @size == if @sizes.least == @sizes.most { @sizes.least } else { none }
+  claim @bit_count == model.bits_before(@rate, @accepted, @sums.size)
+  claim if @part_count == 0 {
+    @sums.size == 0 and @sizes == any_size and every tally in @unsure { tally == Tally {} }
+  } else {
+    @sums.size == model.full_size(@sizes.least + frames.checksum_size)
+      and 16 * (@sizes.most - @sizes.least) <= max_unsure
+      and are_tallied(@rate, @accepted, @unsure, @sizes)
   }
 
   claim every at in 0..@sums.size { @sums[at] == model.total_heard(@rate, @accepted, at) }
@@ -48,6 +67,20 @@ pub type Gathering {
   // So nothing overflows. No list has more than 2^48 items.
   claim every at in 0..@sums.size { Int(@sums[at]).abs() <= max_confidence * @part_count }
   claim 0 <= @bit_count <= @part_count * (1 << 48)
+
+// The tallies are exact at each position that some of these sizes have and others don't.
+spec fn are_tallied(
+  rate: Rate,
+  accepted: [Part],
+  unsure: [Tally; max_unsure],
+  sizes: Sizes,
+) -> Bool {
+  start = model.full_size(sizes.least + frames.checksum_size)
+  every at in start..model.full_size(sizes.most + frames.checksum_size) {
+    unsure[at % max_unsure].sum == model.total_heard(rate, accepted, at)
+      and unsure[at % max_unsure].count == model.times_heard(rate, accepted, at)
+  }
+}
 
 pub fn Gathering.new(rate: Rate) -> Gathering {
   claim result.rate == rate and result.accepted == []
@@ -63,15 +96,26 @@ pub fn Gathering.reset(edit self, rate: Rate) {
   @size = none
   @part_count = 0
   @bit_count = 0
+  @sizes = any_size
   @sums.clear()
   @confidences.clear()
+  @unsure.fill(Tally {})
   @accepted = proof_only([])
 }
 
-// A report of this size gives the part that length, and no other size has been fixed.
+// A report of this size gives each accepted part its length.
+pub spec fn Gathering.allows(self, size: Int) -> Bool {
+  every part in @accepted { model.has_length(@rate, part, size + frames.checksum_size) }
+}
+
+// A report of this size gives the part that length, and the accepted parts theirs.
 pub spec fn Gathering.fits(self, size: Size, number: Int, length: Int) -> Bool {
-  (@size is none or @size == size)
-    and length == model.part_size(@rate, number, size + frames.checksum_size)
+  @allows(size) and length == model.part_size(@rate, number, size + frames.checksum_size)
+}
+
+// The same, for a part that's padded.
+pub spec fn Gathering.fits_padded(self, size: Size, number: Int, length: Int) -> Bool {
+  @allows(size) and model.pads(length, model.part_size(@rate, number, size + frames.checksum_size))
 }
 
 // Adds the receiver's confidence in each bit of a part. A refused part changes nothing.
@@ -98,15 +142,90 @@ pub fn Gathering.add(edit self, number: PartNumber, received: [Confidence]) fail
   if @part_count == max_parts { fail :too_many_parts }
   frame_size = parts.frame_size(@rate, number, received.size) else fail :wrong_length
   size = Size.of(frame_size - frames.checksum_size) else fail :wrong_length
-  if @size is some(fixed) and fixed != size { fail :wrong_length }
+  @accept(number, received, Sizes { least: size, most: size }, proof_only(false))
+}
 
-  @size = size
+// Does the same for a part that's padded to whole bytes. Several sizes may give part 1 or 2 the
+// same padded length, and then the size stays open until later parts leave only one.
+pub fn Gathering.add_padded(edit self, number: PartNumber, received: [Confidence])
+    fails PartRefusal {
+  claim never panics
+  claim terminates
+
+  if @part_count == max_parts { fail :too_many_parts }
+  fitting = parts.padded_sizes(@rate, number, received.size) else fail :wrong_length
+  @accept(number, received, fitting, proof_only(true))
+}
+
+// Adds a part that has the right length for just these sizes, unless they've all been ruled out.
+fn Gathering.accept(
+  edit self,
+  number: PartNumber,
+  received: [Confidence],
+  fitting: Sizes,
+  is_padded: ProofOnly<Bool>,
+) fails PartRefusal {
+  (least, most) = (max(@sizes.least, fitting.least), min(@sizes.most, fitting.most))
+  if least > most { fail :wrong_length }
+
+  end = rates.sent_count(:one_half, least + frames.checksum_size)
+  if @part_count == 0 {
+    @sums.grow_to(end, 0)
+    @confidences.grow_to(end, 0)
+  } else if end > @sums.size {
+    @bit_count += settle(@unsure, end, edit @sums, edit @confidences)
+  }
+
+  sure = parts.sent_count(@rate, number, least + frames.checksum_size)
+  add_to_sums(@rate, number, received[..sure], edit @sums, edit @confidences)
+  if least == most {
+    @size = least
+  } else {
+    possible = parts.sent_count(@rate, number, most + frames.checksum_size)
+    add_to_tallies(@rate, number, received[..possible], sure, edit @unsure)
+  }
+
+  @sizes = Sizes { least, most }
   @part_count += 1
-  @bit_count += received.size
-  @sums.grow_to(rates.sent_count(:one_half, frame_size), 0)
-  @confidences.grow_to(@sums.size, 0)
-  add_to_sums(@rate, number, received, edit @sums, edit @confidences)
-  @accepted = proof_only(@accepted + [Part { number, received }])
+  @bit_count += sure
+  @accepted = proof_only(@accepted + [Part { number, received, is_padded }])
+}
+
+// Extends the sums to `end` with what turned out not to be padding, and returns its number of bits.
+fn settle(
+  unsure: [Tally; max_unsure],
+  end: Int,
+  edit sums: List<i16>,
+  edit confidences: List<Confidence>,
+) -> Int {
+  start = sums.size
+
+  // A push would otherwise double their room.
+  sums.reserve_exact(end - start)
+  confidences.reserve_exact(end - start)
+  var bit_count = 0
+  for at in start..end {
+    tally = unsure[at % max_unsure]
+    sums.push(tally.sum)
+    confidences.push(limited(tally.sum))
+    bit_count += tally.count
+  }
+
+  bit_count
+}
+
+fn add_to_tallies(
+  rate: Rate,
+  number: PartNumber,
+  received: [Confidence],
+  first: Size,
+  edit unsure: [Tally; max_unsure],
+) {
+  for index in first..received.size {
+    edit tally = unsure[parts.position(rate, number, index) % max_unsure]
+    tally.sum += received[index]
+    tally.count += 1
+  }
 }
 
 fn add_to_sums(
@@ -135,6 +254,8 @@ fn add_to_sums(
     proof parts.position_is_inside(rate, number, index, sums.size)
     at = parts.position(rate, number, index)
     sums[at] += confidence
-    confidences[at] = i8(sums[at].clamp(-max_confidence, max_confidence))
+    confidences[at] = limited(sums[at])
   }
 }
+
+fn limited(sum: i16) -> Confidence { i8(sum.clamp(-max_confidence, max_confidence)) }

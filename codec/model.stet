@@ -287,7 +287,27 @@ pub spec fn sends_part(rate: Rate, number: Int, frame: [u8], sent: Bits) -> Bool
   }
 }
 
-pub spec data Part { number: Int, received: List<Confidence> }
+// This length is those bits, and then the fewest more that make a multiple of 8.
+pub spec fn pads(length: Int, bit_count: Int) -> Bool {
+  length % 8 == 0 and 0 <= length - bit_count <= 7
+}
+
+pub spec data Part { number: Int, received: List<Confidence>, is_padded: Bool = false }
+
+// A frame of this size gives the part the length that was heard.
+pub spec fn has_length(rate: Rate, part: Part, frame_size: Int) -> Bool {
+  bit_count = part_size(rate, part.number, frame_size)
+  if part.is_padded { pads(part.received.size, bit_count) } else { part.received.size == bit_count }
+}
+
+// The number of the parts' bits that come before this position.
+pub spec fn bits_before(rate: Rate, parts: [Part], position: Int) -> Int {
+  parts.sum(part => place_in_part(rate, part.number, position))
+}
+
+pub spec fn times_heard(rate: Rate, parts: [Part], position: Int) -> Int {
+  parts.count(part => is_in_part(rate, part.number, position))
+}
 
 // What a part says about a bit of the full code.
 pub spec fn heard_in(rate: Rate, part: Part, position: Int) -> Int {

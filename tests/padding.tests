@@ -1,7 +1,7 @@
 import random
 import sim
 import ../codec/plain
-import ../glacier { Bits, Confidence, Decoder, Rate, Refusal }
+import ../glacier { Bits, Confidence, Decoder, Gathering, PartNumber, Rate, Refusal }
 
 // What a receiver hears without noise.
 fn heard(sent: Bits, strength: Confidence) -> List<Confidence> {
@@ -117,4 +117,73 @@ test "a long padded log with an error comes back, and again without allocating" 
   }) == 0
 
   expect is_returned
+}
+
+// Parts
+
+fn ice_part(rate: Rate, number: PartNumber, strength: Confidence = 15) -> List<Confidence> {
+  heard(glacier.encode_part(rate, "ice", number), strength)
+}
+
+fn with_a_dropout(received: [Confidence]) -> List<Confidence> {
+  List.filled_by(received.size, index => if 20 <= index < 40 { 0 } else { received[index] })
+}
+
+test "a report with a dropout comes through once it's topped up with two padded parts" {
+  rate = Rate.three_quarters
+  parts = List.filled_by(3, number => padded(ice_part(rate, number), 15))
+  var gathering = Gathering.new(rate), decoder = Decoder.new()
+  expect parts.map(part => part.size) == [88, 24, 24]
+  gathering.add_padded(0, with_a_dropout(parts[0]))
+  expect decoder.decode_gathering(gathering) fails :bad_checksum
+  gathering.add_padded(1, parts[1])
+  expect decoder.decode_gathering(gathering) fails :bad_checksum
+  expect gathering.add_padded(2, List.filled(32, 15)) fails :wrong_length
+  gathering.add_padded(2, parts[2])
+  expect decoder.decode_gathering(gathering) == "ice"
+  expect gathering.size == 3 and gathering.part_count == 3 and gathering.bit_count == 124
+}
+
+test "one gathering takes both padded and exact parts" {
+  last = ice_part(:one_half, 2, 1)
+  var gathering = Gathering.new(:one_half), decoder = Decoder.new()
+  expect last.size == 62 and padded(last, 15).size == 64
+  gathering.add_padded(2, padded(last, 15))
+  expect decoder.decode_gathering(gathering) == "ice"
+  gathering.add(0, ice_part(:one_half, 0, 1))
+  expect decoder.decode_gathering(gathering) == "ice"
+  expect gathering.size == 3 and gathering.part_count == 2 and gathering.bit_count == 186
+}
+
+test "both kinds of part count toward the 1,000" {
+  exact = ice_part(:seven_eighths, 0)
+  whole = padded(exact, 15)
+  var gathering = Gathering.new(:seven_eighths), decoder = Decoder.new()
+  expect exact.size == 71 and whole.size == 72
+  for _ in 0..500 { gathering.add_padded(0, whole) }
+  for _ in 0..500 { gathering.add(0, exact) }
+  expect gathering.add_padded(0, whole) fails :too_many_parts
+  expect gathering.add_padded(0, whole[..5]) fails :too_many_parts
+  expect decoder.decode_gathering(gathering) == "ice"
+  expect gathering.part_count == 1000 and gathering.bit_count == 71_000
+}
+
+test "a padded part that fits three sizes waits for one that says which" {
+  rate = Rate.three_quarters
+  padding = i8(each(15, -15, 0))
+  var gathering = Gathering.new(rate), decoder = Decoder.new()
+  gathering.add_padded(1, padded(ice_part(rate, 1), padding))
+  gathering.add_padded(2, padded(ice_part(rate, 2), padding))
+
+  // Two bytes would have 18 bits in each.
+  expect gathering.size is none and gathering.part_count == 2 and gathering.bit_count == 36
+  expect decoder.decode_gathering(gathering) fails :bad_checksum
+  for other in ["i", "icing"] {
+    expect gathering.add(0, heard(glacier.encode(rate, other), 15)) fails :wrong_length
+  }
+
+  // This part isn't enough without both of the others.
+  gathering.add_padded(0, padded(with_a_dropout(ice_part(rate, 0)), padding))
+  expect decoder.decode_gathering(gathering) == "ice"
+  expect gathering.size == 3 and gathering.part_count == 3 and gathering.bit_count == 124
 }
