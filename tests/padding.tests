@@ -187,3 +187,185 @@ test "a padded part that fits three sizes waits for one that says which" {
   expect decoder.decode_gathering(gathering) == "ice"
   expect gathering.size == 3 and gathering.part_count == 3 and gathering.bit_count == 124
 }
+
+data Heard { number: PartNumber, received: List<Confidence>, is_padded: Bool }
+
+// Returns false if the part is refused.
+fn offer(edit gathering: Gathering, part: Heard) -> Bool {
+  {
+    if part.is_padded {
+      gathering.add_padded(part.number, part.received)
+    } else {
+      gathering.add(part.number, part.received)
+    }
+
+    true
+  } catch _ {
+    false
+  }
+}
+
+// All that a caller can learn of a gathering.
+data Seen {
+  size: Int?,
+  part_count: Int,
+  bit_count: Int,
+  confidences: List<Confidence>,
+  answer: Answer,
+}
+
+fn seen(edit decoder: Decoder, gathering: Gathering) -> Seen {
+  answer = Answer.report(copy decoder.decode_gathering(gathering)) catch refusal {
+    Answer.refused(refusal)
+  }
+
+  Seen {
+    size: gathering.size,
+    part_count: gathering.part_count,
+    bit_count: gathering.bit_count,
+    confidences: gathering.confidences,
+    answer,
+  }
+}
+
+fn plainly_fits(rate: Rate, part: Heard, size: Size) -> Bool {
+  bit_count = plain.part_positions(rate, part.number, size + 4).size
+  part.received.size == if part.is_padded { (bit_count + 7) / 8 * 8 } else { bit_count }
+}
+
+// Cuts each part to the least of the sizes that fit them all, and adds up what's left.
+fn plainly_seen(edit decoder: Decoder, rate: Rate, parts: [Heard], sizes: [Size]) -> Seen {
+  var sums = List.filled(16 * (sizes[0] + 4) + 12, 0), bit_count = 0
+  for part in parts {
+    for index, at in plain.part_positions(rate, part.number, sizes[0] + 4) {
+      sums[at] += part.received[index]
+      bit_count += 1
+    }
+  }
+
+  confidences: List<Confidence> = sums.map(sum => i8(sum.clamp(-15, 15)))
+  is_fixed = sizes.size == 1
+  Seen {
+    size: if is_fixed { sizes[0] } else { none },
+    part_count: parts.size,
+    bit_count,
+    confidences,
+    answer: if is_fixed {
+      exact_answer(edit decoder, :one_half, confidences)
+    } else {
+      :refused(:bad_checksum)
+    },
+  }
+}
+
+test "parts of nearby sizes are gathered as a plain model says, in any order" (
+  rate: Rate,
+  seed: u32,
+) {
+  var rng = random.new(seed), gathering = Gathering.new(rate), decoder = Decoder.new()
+  for _ in 0..3 {
+    report = rng.bytes(rng.below(16))
+    var sizes = List<Size>.filled_by(24, size => size), accepted = List<Heard>()
+    gathering.reset(rate)
+    for _ in 0..8 {
+      number = 3 * rng.below(2) + if rng.chance(0.2) { 0 } else { rng.between(1, 2) }
+      nearby = rng.bytes(max(report.size + rng.between(-3, 3), 0))
+      source = if rng.chance(0.3) { nearby } else { report }
+      exact = with_noise(edit rng, glacier.encode_part(rate, source, number), 0.05, 15)
+      is_padded = rng.chance(0.85)
+      received = if is_padded { padded_at_random(edit rng, exact) } else { exact }
+      part = Heard { number, received, is_padded }
+
+      left = sizes.filter(size => plainly_fits(rate, part, size))
+      expect offer(edit gathering, part) == not left.is_empty()
+      if not left.is_empty() {
+        sizes = left
+        accepted.push(part)
+      }
+
+      expect seen(edit decoder, gathering) == plainly_seen(edit decoder, rate, accepted, sizes)
+    }
+
+    in_order = seen(edit decoder, gathering)
+    rng.shuffle(edit accepted)
+    gathering.reset(rate)
+    for part in accepted { expect offer(edit gathering, part) }
+    expect seen(edit decoder, gathering) == in_order
+  }
+}
+
+test "the padding never shows, and once the size is fixed it's as if it had been cut off" {
+  rate = each(Rate.all)
+  numbers = each([0, 1, 2], [1, 0, 2], [2, 0, 1], [1, 2, 0], [2, 1, 0])
+  var rng = random.new(1), decoder = Decoder.new()
+  for size in 0..30 {
+    report = rng.bytes(size)
+    var high = Gathering.new(rate), low = Gathering.new(rate), cut = Gathering.new(rate)
+    for number in numbers {
+      exact = heard(glacier.encode_part(rate, report, number), 1)
+      high.add_padded(number, padded(exact, 15))
+      low.add_padded(number, padded(exact, -15))
+      cut.add(number, exact)
+      expect seen(edit decoder, high) == seen(edit decoder, low)
+      if number == 0 { expect decoder.decode_gathering(high) == report }
+      if high.size is not none { expect seen(edit decoder, high) == seen(edit decoder, cut) }
+    }
+  }
+}
+
+test "999 parts can wait for the size, and lose nothing of their sums" {
+  rate = Rate.two_thirds
+  var waiting = Gathering.new(rate), cut = Gathering.new(rate), decoder = Decoder.new()
+  for strength in [15, -15] {
+    exact = ice_part(rate, 2, i8(strength))
+    for _ in 0..if strength > 0 { 500 } else { 499 } {
+      waiting.add_padded(2, padded(exact, 15))
+      cut.add(2, exact)
+    }
+  }
+
+  expect waiting.size is none
+  waiting.add(0, ice_part(rate, 0))
+  cut.add(0, ice_part(rate, 0))
+  expect seen(edit decoder, waiting) == seen(edit decoder, cut)
+}
+
+test "an emptied gathering takes the same parts in any order without allocating" {
+  rate = each(Rate.all)
+  is_first_padded = each(false, true)
+  for size in 100..108 {
+    report = random.new(1).bytes(size)
+    parts = List.filled_by(3, number => {
+      exact = heard(glacier.encode_part(rate, report, number), 15)
+      is_padded = number != 0 or is_first_padded
+      Heard { number, received: if is_padded { padded(exact, 15) } else { exact }, is_padded }
+    })
+
+    var gathering = Gathering.new(rate), decoder = Decoder.new()
+    expect sim.bytes_allocated(() => {
+      for part in parts { _ = offer(edit gathering, part) }
+    }) <= 3 * glacier.bit_count(:one_half, size)
+
+    _ = decoder.decode_gathering(gathering)
+    expect sim.bytes_allocated(() => {
+      gathering.reset(rate)
+      for part in reverse parts {
+        _ = offer(edit gathering, part)
+        _ = decoder.decode_gathering(gathering) catch _ {}
+      }
+    }) == 0
+
+    expect decoder.decode_gathering(gathering) == report
+  }
+}
+
+test "a gathering whose size is open doesn't grow with its parts" {
+  report = random.new(1).bytes(100)
+  whole = padded(heard(glacier.encode_part(:two_thirds, report, 1), 15), 15)
+  var gathering = Gathering.new(:two_thirds)
+  expect sim.bytes_allocated(() => {
+    for _ in 0..1000 { gathering.add_padded(1, whole) }
+  }) <= 3 * glacier.bit_count(:one_half, report.size)
+
+  expect gathering.size is none
+}
