@@ -182,6 +182,7 @@ fn answers_match(
   received: [Confidence],
 ) -> Bool {
   proved require gathering.size == report_size(rate, received.size)
+  proved require gathering.size is not none
   proved require topping_up.decode_alike(rate, received, gathering.confidences)
   claim result
 

@@ -1,5 +1,7 @@
 // Adds up what's heard of a report's parts, into one confidence for each bit of the full code.
 
+part proofs/tallies
+
 import ./frames
 import ./model { Part }
 import ./parts { PartNumber, Sizes }
@@ -149,6 +151,22 @@ pub fn Gathering.add(edit self, number: PartNumber, received: [Confidence]) fail
 // same padded length, and then the size stays open until later parts leave only one.
 pub fn Gathering.add_padded(edit self, number: PartNumber, received: [Confidence])
     fails PartRefusal {
+  claim (fails :too_many_parts) == (old @part_count == 1000)
+  claim every size: Size {
+    if old @part_count < 1000 {
+      (old self).fits_padded(size, number, received.size) == (succeeds and @allows(size))
+    }
+  }
+
+  claim if succeeds {
+    any size: Size { (old self).fits_padded(size, number, received.size) }
+  }
+
+  claim if succeeds {
+    @rate == old @rate and @accepted == old @accepted + [Part { number, received, is_padded: true }]
+  }
+
+  claim if fails { identical(self, old self) }
   claim never panics
   claim terminates
 
@@ -165,6 +183,23 @@ fn Gathering.accept(
   fitting: Sizes,
   is_padded: ProofOnly<Bool>,
 ) fails PartRefusal {
+  spec part = Part { number, received, is_padded }
+
+  proved require @part_count < max_parts, fitting.most - fitting.least <= 3
+  proved require every size: Size {
+    model.has_length(@rate, part, size + frames.checksum_size)
+      == (fitting.least <= size <= fitting.most)
+  }
+
+  claim succeeds == (max(old @sizes.least, fitting.least) <= min(old @sizes.most, fitting.most))
+  claim if succeeds {
+    @sizes.least == max(old @sizes.least, fitting.least)
+      and @sizes.most == min(old @sizes.most, fitting.most)
+  }
+
+  claim if succeeds { @rate == old @rate and @accepted == old @accepted + [part] }
+  claim if fails { (fails :wrong_length) and identical(self, old self) }
+
   (least, most) = (max(@sizes.least, fitting.least), min(@sizes.most, fitting.most))
   if least > most { fail :wrong_length }
 
@@ -173,22 +208,34 @@ fn Gathering.accept(
     @sums.grow_to(end, 0)
     @confidences.grow_to(end, 0)
   } else if end > @sums.size {
+    proof counts_add_up(@rate, @accepted, @unsure, @sums.size, end)
     @bit_count += settle(@unsure, end, edit @sums, edit @confidences)
   }
 
+  // The earlier parts are now gathered as far as `end`.
+  prove @sums.size == end and @bit_count == model.bits_before(@rate, @accepted, end)
+  prove every at in 0..end { @sums[at] == model.total_heard(@rate, @accepted, at) }
+  proof totals_are_small(@rate, @accepted)
+  proof bits_are_few(@rate, @accepted, end)
+
   sure = parts.sent_count(@rate, number, least + frames.checksum_size)
   add_to_sums(@rate, number, received[..sure], edit @sums, edit @confidences)
+  prove every at in 0..end {
+    @sums[at] == model.total_heard(@rate, @accepted + [part], at)
+  } by {
+    parts.place_grows(@rate, number, at, end)
+  }
+
   if least == most {
     @size = least
   } else {
-    possible = parts.sent_count(@rate, number, most + frames.checksum_size)
-    add_to_tallies(@rate, number, received[..possible], sure, edit @unsure)
+    add_to_tallies(@rate, number, received, Sizes { least, most }, edit @unsure)
   }
 
   @sizes = Sizes { least, most }
   @part_count += 1
   @bit_count += sure
-  @accepted = proof_only(@accepted + [Part { number, received, is_padded }])
+  @accepted = proof_only(@accepted + [part])
 }
 
 // Extends the sums to `end` with what turned out not to be padding, and returns its number of bits.
@@ -198,6 +245,19 @@ fn settle(
   edit sums: List<i16>,
   edit confidences: List<Confidence>,
 ) -> Int {
+  proved require confidences.size == sums.size <= end <= sums.size + max_unsure
+
+  claim sums.size == end and confidences.size == end
+  claim every at in 0..old sums.size {
+    sums[at] == (old sums)[at] and confidences[at] == (old confidences)[at]
+  }
+
+  claim every at in old sums.size..end {
+    sums[at] == unsure[at % max_unsure].sum and confidences[at] == model.limited(sums[at])
+  }
+
+  claim result == count_between(unsure, old sums.size, end)
+
   start = sums.size
 
   // A push would otherwise double their room.
@@ -205,6 +265,8 @@ fn settle(
   confidences.reserve_exact(end - start)
   var bit_count = 0
   for at in start..end {
+    invariant bit_count == count_between(unsure, start, at)
+
     tally = unsure[at % max_unsure]
     sums.push(tally.sum)
     confidences.push(limited(tally.sum))
@@ -218,10 +280,38 @@ fn add_to_tallies(
   rate: Rate,
   number: PartNumber,
   received: [Confidence],
-  first: Size,
+  sizes: Sizes,
   edit unsure: [Tally; max_unsure],
 ) {
-  for index in first..received.size {
+  spec part = Part { number, received }
+  spec start = model.full_size(sizes.least + frames.checksum_size)
+  spec end = model.full_size(sizes.most + frames.checksum_size)
+
+  proved require end <= start + max_unsure
+  proved require received.size >= model.place_in_part(rate, number, end)
+  proved require every at in start..end {
+    Int(unsure[at % max_unsure].sum).abs() <= max_confidence * max_parts
+      and 0 <= unsure[at % max_unsure].count <= max_parts
+  }
+
+  claim every at in start..end {
+    (before, after) = ((old unsure)[at % max_unsure], unsure[at % max_unsure])
+    after.sum == before.sum + model.heard_in(rate, part, at)
+      and after.count == before.count + Int(model.is_in_part(rate, number, at))
+  }
+
+  first = parts.sent_count(rate, number, sizes.least + frames.checksum_size)
+  for index in first..parts.sent_count(rate, number, sizes.most + frames.checksum_size) {
+    invariant every at in start..end {
+      (before, after) = ((old unsure)[at % max_unsure], unsure[at % max_unsure])
+      is_added =
+        model.is_in_part(rate, number, at) and model.place_in_part(rate, number, at) < index
+      after.sum == before.sum + (if is_added { model.heard_in(rate, part, at) } else { 0 })
+        and after.count == before.count + Int(is_added)
+    }
+
+    proof parts.position_is_inside(rate, number, index, end)
+    proof parts.comes_after(rate, number, index, start)
     edit tally = unsure[parts.position(rate, number, index) % max_unsure]
     tally.sum += received[index]
     tally.count += 1

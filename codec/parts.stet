@@ -71,6 +71,15 @@ pub fn frame_size(rate: Rate, number: PartNumber, bit_count: Size) -> Size? {
 
 // The number of frame sizes, from 0 up, whose part has at most this many bits.
 fn frames_within(rate: Rate, number: PartNumber, bit_count: Size) -> Int {
+  claim 0 <= result <= bit_count + 4
+  claim every size: Int {
+    if size >= 0 {
+      (size < result) == (model.part_size(rate, number, size) <= bit_count)
+    }
+  } by {
+    if size >= 0 { comes_after(rate, number, bit_count, model.full_size(size)) }
+  }
+
   // Those frames end before the bit that would come next.
   steps = position(rate, number, bit_count) / 2
   (steps - code.memory + 8) / 8
@@ -82,6 +91,22 @@ pub data Sizes { least: Size, most: Size } where least <= most
 // The sizes of the reports whose part has this many bits once it's padded to whole bytes, if there
 // are any. There can be several if the part grows by less than 8 bits for each byte of the report.
 pub fn padded_sizes(rate: Rate, number: PartNumber, length: Size) -> Sizes? {
+  claim every size: Size {
+    model.pads(length, model.part_size(rate, number, size + frames.checksum_size))
+      == (result is some(sizes) and sizes.least <= size <= sizes.most)
+  } by {
+    count_is(rate, number, 8 * (size + frames.checksum_size) + 6)
+  }
+
+  claim if result is some(sizes) {
+    sizes.most - sizes.least <= if number % 3 == 0 { 0 } else { 3 }
+  } by {
+    if result is some(sizes) {
+      count_is(rate, number, 8 * (sizes.least + frames.checksum_size) + 6)
+      count_is(rate, number, 8 * (sizes.most + frames.checksum_size) + 6)
+    }
+  }
+
   if length == 0 or length % 8 != 0 { return none }
   least = max(frames_within(rate, number, length - 8) - frames.checksum_size, 0)
   most = frames_within(rate, number, length) - 1 - frames.checksum_size

@@ -116,6 +116,24 @@ pub proof fn position_is_inside(rate: Rate, number: PartNumber, index: Int, end:
   place_is(rate, number, at)
 }
 
+// A part's bit is at or past a position just when no more than the bits before it come before that.
+pub proof fn comes_after(rate: Rate, number: PartNumber, index: Int, end: Int) {
+  spec at = position_of(rate, number, index)
+
+  require index >= 0, end >= 0
+
+  claim (end <= at) == (model.place_in_part(rate, number, end) <= index)
+
+  if number % 3 == 0 {
+    nth_is_sent(rate, index)
+  } else {
+    nth_is_spare(rate, 2 * index + number % 3 - 1)
+  }
+
+  place_is(rate, number, at)
+  place_grows(rate, number, min(at, end), max(at, end))
+}
+
 // Sending a part
 
 proof fn first_part_is_sent(rate: Rate, number: PartNumber, frame: [u8], sent: Bits) {

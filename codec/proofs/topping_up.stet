@@ -41,7 +41,7 @@ pub proof fn order_is_ignored(a: Gathering, b: Gathering) {
 // Part 0 alone
 
 pub proof fn first_part_fits(gathering: Gathering, length: Int) {
-  require gathering.size is none
+  require gathering.part_count == 0
   claim every size: Size {
     gathering.fits(size, 0, length)
       == (rates.sent_count(gathering.rate, size + frames.checksum_size) == length)

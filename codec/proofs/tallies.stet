@@ -1,0 +1,64 @@
+// Why the tallies of what may be padding give exact sums and counts.
+
+part of gatherings
+
+// The number of bits that were heard from `start` up to `end`.
+spec fn count_between(unsure: [Tally; max_unsure], start: Int, end: Int) -> Int {
+  decreases max(end - start, 0)
+
+  if end <= start or start < 0 { return 0 }
+  count_between(unsure, start, end - 1) + unsure[(end - 1) % max_unsure].count
+}
+
+proof fn bits_grow(rate: Rate, accepted: [Part], at: Int) {
+  require at >= 0
+  claim model.bits_before(rate, accepted, at + 1)
+    == model.bits_before(rate, accepted, at) + model.times_heard(rate, accepted, at)
+
+  if not accepted.is_empty() { bits_grow(rate, accepted[..accepted.size - 1], at) }
+}
+
+proof fn counts_add_up(
+  rate: Rate,
+  accepted: [Part],
+  unsure: [Tally; max_unsure],
+  start: Int,
+  end: Int,
+) {
+  require 0 <= start <= end
+  require every at in start..end {
+    unsure[at % max_unsure].count == model.times_heard(rate, accepted, at)
+  }
+
+  claim model.bits_before(rate, accepted, end)
+    == model.bits_before(rate, accepted, start) + count_between(unsure, start, end)
+  decreases end - start
+
+  if start < end {
+    counts_add_up(rate, accepted, unsure, start, end - 1)
+    bits_grow(rate, accepted, end - 1)
+  }
+}
+
+proof fn totals_are_small(rate: Rate, accepted: [Part]) {
+  claim every at: Int {
+    model.total_heard(rate, accepted, at).abs() <= max_confidence * accepted.size
+  }
+}
+
+proof fn place_is_small(rate: Rate, number: Int, end: Int) {
+  require end >= 0
+  claim model.place_in_part(rate, number, end) <= end
+
+  if end > 0 { place_is_small(rate, number, end - 1) }
+}
+
+proof fn bits_are_few(rate: Rate, accepted: [Part], end: Int) {
+  require 0 <= end <= 1 << 48
+  claim 0 <= model.bits_before(rate, accepted, end) <= accepted.size * (1 << 48)
+
+  if accepted.last() is some(last) {
+    bits_are_few(rate, accepted[..accepted.size - 1], end)
+    place_is_small(rate, last.number, end)
+  }
+}
