@@ -1,10 +1,11 @@
-// What's proved of the bytes that `Decoder.decode` and `decode_gathering` return. They lend them
-// from a buffer, and such a function can't have claims, so they're made here, of functions that
-// call them. Each holds for any decoder, whatever is in its buffers.
+// What's proved of the bytes that `Decoder.decode`, `decode_padded` and `decode_gathering` return.
+// They lend them from a buffer, and such a function can't have claims, so they're made here, of
+// functions that call them. Each holds for any decoder, whatever is in its buffers.
 
 import ./codec/frames
 import ./codec/model
 import ./codec/proofs/best
+import ./codec/proofs/padding
 import ./codec/proofs/sending
 import ./codec/proofs/topping_up
 import ./glacier {
@@ -94,6 +95,41 @@ pub fn agree(edit one: Decoder, edit another: Decoder, rate: Rate, received: [Co
   }
 
   second = decode(edit another, rate, received) catch _ { return false }
+  first == second
+}
+
+// A padded reception is the wrong length just when no report has that length once it's padded.
+pub fn decode_padded(edit decoder: Decoder, rate: Rate, received: [Confidence]) -> List<u8>
+    fails Refusal {
+  claim (fails :wrong_length)
+    == every size: Size { not model.pads(received.size, bit_count(rate, size)) }
+  claim never panics
+  claim terminates
+
+  proof padding.first_part_is_counted(rate)
+  copy decoder.decode_padded(rate, received)
+}
+
+// Any other gets the report or refusal that `decode` gives once its padding is cut off. So what's
+// heard of the padding doesn't matter.
+pub fn padded_agrees(
+  edit one: Decoder,
+  edit another: Decoder,
+  rate: Rate,
+  received: [Confidence],
+  size: Size,
+) -> Bool {
+  proved require model.pads(received.size, bit_count(rate, size))
+  claim result
+
+  proof padding.first_part_is_counted(rate)
+  cut = received[..bit_count(rate, size)]
+  first = decode_padded(edit one, rate, received) catch refusal {
+    _ = decode(edit another, rate, cut) catch again { return again == refusal }
+    return false
+  }
+
+  second = decode(edit another, rate, cut) catch _ { return false }
   first == second
 }
 
