@@ -175,6 +175,63 @@ pub fn gatherings_agree(
   claim result
 
   proof topping_up.order_is_ignored(a, b)
+  are_decoded_alike(edit one, edit another, a, b)
+}
+
+// What's heard of the padding changes nothing that a gathering shows, even while its size is open.
+// The parts may be those of a report of any size that fits them.
+pub fn padding_is_ignored(
+  edit one: Decoder,
+  edit another: Decoder,
+  a: Gathering,
+  b: Gathering,
+  size: Size,
+) -> Bool {
+  proved require padding.have_same_bits(a, b, size) and padding.have_same_lengths(a, b)
+  claim result
+
+  proof padding.sizes_match(a, b)
+  look_alike(edit one, edit another, a, b, proof_only(size))
+}
+
+// Once its size is fixed, a gathering shows what it would if its padding had been cut off.
+pub fn cutting_is_ignored(
+  edit one: Decoder,
+  edit another: Decoder,
+  padded: Gathering,
+  cut: Gathering,
+  size: Size,
+) -> Bool {
+  proved require padded.size == size and padding.have_same_bits(padded, cut, size)
+  proved require every part in cut.accepted { not part.is_padded }
+  claim result
+
+  proof padding.exact_part_fixes_size(cut, size)
+  look_alike(edit one, edit another, padded, cut, proof_only(size))
+}
+
+fn look_alike(
+  edit one: Decoder,
+  edit another: Decoder,
+  a: Gathering,
+  b: Gathering,
+  size: ProofOnly<Size>,
+) -> Bool {
+  proved require padding.have_same_bits(a, b, size)
+  proved require a.size == b.size and a.confidences.size == b.confidences.size
+  claim result
+
+  proof padding.sums_match(a, b, size)
+  (a.size, a.part_count, a.bit_count) == (b.size, b.part_count, b.bit_count)
+    and a.confidences == b.confidences
+    and are_decoded_alike(edit one, edit another, a, b)
+}
+
+fn are_decoded_alike(edit one: Decoder, edit another: Decoder, a: Gathering, b: Gathering) -> Bool {
+  proved require a.size == b.size and a.part_count == b.part_count
+  proved require a.confidences == b.confidences
+  claim result
+
   first = decode_gathering(edit one, a) catch refusal {
     _ = decode_gathering(edit another, b) catch again { return again == refusal }
     return false

@@ -166,6 +166,7 @@ pub fn Gathering.add_padded(edit self, number: PartNumber, received: [Confidence
     @rate == old @rate and @accepted == old @accepted + [Part { number, received, is_padded: true }]
   }
 
+  claim if succeeds and (number % 3 == 0 or @rate is :one_half) { @size is not none }
   claim if fails { identical(self, old self) }
   claim never panics
   claim terminates

@@ -1,4 +1,4 @@
-// Why the tallies of what may be padding give exact sums and counts.
+// Why the tallies of what may be padding give exact sums and counts, and when the size is fixed.
 
 part of gatherings
 
@@ -61,4 +61,18 @@ proof fn bits_are_few(rate: Rate, accepted: [Part], end: Int) {
     bits_are_few(rate, accepted[..accepted.size - 1], end)
     place_is_small(rate, last.number, end)
   }
+}
+
+pub proof fn size_is_the_only_one_allowed(gathering: Gathering, size: Size) {
+  claim (gathering.size == size) == every other: Size { gathering.allows(other) == (other == size) }
+
+  prove gathering.allows(gathering.sizes.least) and gathering.allows(gathering.sizes.most)
+}
+
+pub proof fn sizes_are_those_allowed(a: Gathering, b: Gathering) {
+  require a.part_count == b.part_count, every size: Size { a.allows(size) == b.allows(size) }
+  claim a.size == b.size and a.confidences.size == b.confidences.size
+
+  prove a.allows(a.sizes.least) and a.allows(a.sizes.most)
+  prove b.allows(b.sizes.least) and b.allows(b.sizes.most)
 }
