@@ -31,7 +31,7 @@ fn main() {
 
 | Call | What it does |
 |-|-|
-| `encode(rate, report)` | Returns the `Bits` to send for a report of any size. Send `size` of them, and not the last byte's padding. |
+| `encode(rate, report)` | Returns the `Bits` to send for a report of any size. Send `size` of them, or all of their `bytes` if your radio only sends whole bytes (see below). |
 | `decoder.decode(rate, received)` | Takes one `Confidence` for each bit that was sent. It returns the report, or fails with `:bad_checksum` or `:wrong_length`. The report is in the decoder's buffer, so copy it to keep it. |
 | `confidence(log_odds)` | Converts a real receiver's ln(P(1) / P(0)) to a `Confidence`, which runs from -15 (surely 0) through 0 (unknown) to 15 (surely 1). |
 | `rate_for(snr_db, size)` | Picks a rate that loses at most about one in 1,000 reports of `size` bytes on a steady link, if any does (see below). With no size, it picks for 64 bytes. |
@@ -84,7 +84,7 @@ fn main() {
 | `part_bit_count(rate, size, number)` | Says how many bits that part takes, for a report of `size` bytes. |
 | `Gathering.new(rate)` | Starts an empty gathering. |
 | `gathering.add(number, received)` | Takes one `Confidence` for each of the part's bits. It fails with a `PartRefusal`, and changes nothing, if it already has 1,000 parts (`:too_many_parts`), or if no report gives the part that length, or the fixed size doesn't (`:wrong_length`). |
-| `gathering.size`, `.part_count`, `.bit_count` | The report's size, which is none until the first accepted part fixes it, and how many parts and bits have been accepted. |
+| `gathering.size`, `.part_count`, `.bit_count` | The report's size, which is none until the accepted parts fix it, as the first one from `add` does, and how many parts and bits have been accepted. |
 | `decoder.decode_gathering(gathering)` | Returns the report or fails as `decode` does, and leaves the gathering as it was. An empty one is `:wrong_length`. |
 | `gathering.reset(rate)` | Empties it for the next report, and keeps its room. |
 
@@ -103,9 +103,52 @@ takes six such chances.
 On top_up.stet's fading link, with up to six transmissions each, resending delivers 629 of 1,000
 reports in 1.86 million bits. Topping up delivers 997 in 0.91 million.
 
+## Radios that only send whole bytes
+The probe sends all of `encode`'s or `encode_part`'s `bytes`, with the last one's padding. The
+receiver hands over all that it heard, and says that it's padded.
+
+```stet
+import probes/glacier { Bits, Confidence, Decoder, Gathering, Rate }
+import probes/glacier/ice { Channel, Site }
+
+// This radio gives eight confidences for each byte that's sent.
+fn radio(edit channel: Channel, bytes: [u8], edit received: List<Confidence>) {
+  channel.transmit(Bits { bytes, size: 8 * bytes.size }, edit received)
+}
+
+fn main() {
+  (rate, reading) = (Rate.three_quarters, "pressure=612kPa")
+  var channel = Channel.new(Site { snr_db: 3.0 }, 7), received = List<Confidence>()
+  var decoder = Decoder.new(), gathering = Gathering.new(rate)
+
+  radio(edit channel, glacier.encode(rate, reading).bytes, edit received)
+  Console.print(decoder.decode_padded(rate, received).utf8_lossy())  // pressure=612kPa
+
+  // Or in parts.
+  for number in 0..3 {
+    radio(edit channel, glacier.encode_part(rate, reading, number).bytes, edit received)
+    gathering.add_padded(number, received)
+  }
+
+  Console.print(decoder.decode_gathering(gathering).utf8_lossy())  // pressure=612kPa
+}
+```
+
+| Call | What it does |
+|-|-|
+| `decoder.decode_padded(rate, received)` | Takes one `Confidence` for each of the report's bits, and then the 0 to 7 more that make a multiple of 8, which it ignores. It fails with `:wrong_length` if no report has that length once it's padded, and otherwise answers as `decode` does. |
+| `gathering.add_padded(number, received)` | Does the same in place of `add`. One gathering may take both kinds of part, and both count toward its 1,000. Its `bit_count` leaves the padding out. |
+
+**A padded part 1 or 2 may leave the size open.** Above `:one_half`, up to four sizes can give it
+the same length: at `:three_quarters`, 24 bits may be a report of 2, 3 or 4 bytes. The gathering
+keeps such a part, and accepts any other that fits one of the sizes that are left. Until only one
+is, its `size` is none, its `bit_count` is that of the smallest, and decoding it fails with
+`:bad_checksum`, so ask for another part as usual. Any part 0 or exact part fixes the size, and
+nothing that was heard before it is lost.
+
 ## Limits
-- The caller supplies a report's rate and exactly its bits. Nothing that's sent says which rate it
-  is, or where a report starts and ends.
+- The caller supplies a report's rate and exactly its bits, or exactly its whole bytes. Nothing
+  that's sent says which rate it is, or where a report starts and ends.
 - Asking the probe for a part, and knowing which report and part was heard, are the caller's job. A
   gathering accepts any part of the right length, even another report's.
 - Bits aren't interleaved, so a brief dropout or a deep fade can lose a report. Ten unheard bits in
@@ -166,10 +209,10 @@ call. That relies on how Stet's `random` makes its numbers, and the tests in lin
 changes.
 
 ## What's proved, checked and tested
-The claims on `decode` and `decode_gathering` are in proved.stet, and hold for any decoder, whatever
-it decoded before. "The plain decoder" is the one in codec/model.stet, which works a bit at a time
-with exact integers and calls none of the package's code. The lemmas are in codec/proofs/ and
-link/proofs/.
+The claims on `decode`, `decode_padded` and `decode_gathering` are in proved.stet, and hold for any
+decoder, whatever it decoded before. "The plain decoder" is the one in codec/model.stet, which works
+a bit at a time with exact integers and calls none of the package's code. The lemmas are in
+codec/proofs/ and link/proofs/.
 
 **Proved**
 - Without noise, every report comes back exactly, at every rate and however faintly each bit is
@@ -184,17 +227,26 @@ link/proofs/.
 - Nothing that a decoder did before changes its answer.
 - `encode` gives exactly `bit_count` bits, and they're the model's. `report_size` undoes
   `bit_count`, and `decode` says `:wrong_length` just when no report takes that many bits.
-- `encode` and `decode` always return, and never panic, as long as memory lasts.
+- `decode_padded` says `:wrong_length` just when no report has that length once it's padded.
+  Otherwise it gives the report or refusal that `decode` gives with the padding cut off, whatever
+  was heard of the padding.
+- `encode`, `decode` and `decode_padded` always return, and never panic, as long as memory lasts.
 - The search, its traceback and the direct read never allocate. Between runs of the search, the list
   of choices may grow, but never past a row for each byte of the frame.
 - `encode_part` gives exactly `part_bit_count` bits, and they're the model's.
 - A gathering refuses a part as too many just when it has 1,000. Otherwise it accepts a part just
-  when a report gives it that length, and no other size has been fixed. A refused part changes
-  nothing, and the counts are those of the accepted parts.
+  when one size of report gives it, and each part accepted before, the length that was heard. A
+  refused part changes nothing, and the counts are those of the accepted parts, without padding.
+- A gathering's size is fixed just when only one fits its parts. That's so after any exact part, any
+  part 0, and any part at `:one_half`. Until then its sums and its count of bits cover the smallest
+  size that fits, and it gives no report.
 - A gathering holds the exact sums of the parts accepted since it was emptied, and they never
   overflow. `decode_gathering` returns a report just when the plain decoder finds it, and its right
   checksum, in the limited sums at `:one_half`, unless they're all 0. It says `:wrong_length` just
-  when the gathering is empty. It and `add` always return, and never panic, as long as memory lasts.
+  when the gathering is empty. It, `add` and `add_padded` always return, and never panic, as long as
+  memory lasts.
+- What's heard of a part's padding never changes a gathering's size, counts or answer, even while
+  its size is open. Once that's fixed, they're what they would be with all the padding cut off.
 - Gatherings at one rate that accepted the same parts, in any order, give the same answer. Decoding
   only reads a gathering, so it can't change a later answer.
 - Part 0 alone gives just the report or refusal that `decode` gives for it.
@@ -222,7 +274,8 @@ link/proofs/.
   receptions that are read directly, searched or refused, and on ones whose paths don't meet, both
   under and over half a megabyte, with others decoded in between.
 - That a gathering's memory doesn't grow with its parts, and that once it's emptied, gathering and
-  decoding the same parts again allocates nothing. That's tested on reports of up to 500,000 bytes.
+  decoding the same parts again allocates nothing. That's tested on reports of up to 500,000 bytes,
+  and with padded parts on reports of about 100.
 - That topping up gets a noisy report through. test/long_top_up.sh sends 500,000 bytes at each rate,
   on a link of -1 dB.
 - How much memory a decoder asks for. slow/huge_report.sh decodes a report of 400 MB, and isn't in

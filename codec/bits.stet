@@ -1,7 +1,7 @@
 import ./model
 
 // Bits to transmit, packed into bytes from the highest bit down. The last byte is padded with
-// zeros, which aren't counted in `size` and shouldn't be sent.
+// zeros, which aren't counted in `size` and needn't be sent.
 pub data Bits { bytes: List<u8>, size: Size } where bytes.size == (size + 7) / 8
 
 pub fn Bits.is_one(self, index: Int) -> Bool {
