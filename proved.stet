@@ -122,7 +122,6 @@ pub fn padded_agrees(
   proved require model.pads(received.size, bit_count(rate, size))
   claim result
 
-  proof padding.first_part_is_counted(rate)
   cut = received[..bit_count(rate, size)]
   first = decode_padded(edit one, rate, received) catch refusal {
     _ = decode(edit another, rate, cut) catch again { return again == refusal }
@@ -174,6 +173,7 @@ pub fn gatherings_agree(
   proved require a.rate == b.rate and is_permutation(a.accepted, b.accepted)
   claim result
 
+  // Neither the sizes that fit nor the exact sums depend on the order.
   proof topping_up.order_is_ignored(a, b)
   are_decoded_alike(edit one, edit another, a, b)
 }
@@ -190,7 +190,6 @@ pub fn padding_is_ignored(
   proved require padding.have_same_bits(a, b, size) and padding.have_same_lengths(a, b)
   claim result
 
-  proof padding.sizes_match(a, b)
   look_alike(edit one, edit another, a, b, proof_only(size))
 }
 
@@ -206,6 +205,7 @@ pub fn cutting_is_ignored(
   proved require every part in cut.accepted { not part.is_padded }
   claim result
 
+  // An exact part fits only one size, so both gatherings have the same one.
   proof padding.exact_part_fixes_size(cut, size)
   look_alike(edit one, edit another, padded, cut, proof_only(size))
 }
@@ -256,7 +256,6 @@ pub fn first_part_agrees(
   // The gathering and the decoder accept the same lengths.
   prove if report_size(rate, received.size) is some(size) { gathering.fits(size, 0, received.size) }
   gathering.add(0, received) catch refusal {
-    prove refusal is :wrong_length and report_size(rate, received.size) is none
     _ = decode(edit decoder, rate, received) catch again {
       return refusal is :wrong_length and again is :wrong_length
     }

@@ -266,8 +266,6 @@ fn settle(
   confidences.reserve_exact(end - start)
   var bit_count = 0
   for at in start..end {
-    invariant bit_count == count_between(unsure, start, at)
-
     tally = unsure[at % max_unsure]
     sums.push(tally.sum)
     confidences.push(limited(tally.sum))

@@ -100,11 +100,6 @@ pub fn padded_sizes(rate: Rate, number: PartNumber, length: Size) -> Sizes? {
 
   claim if result is some(sizes) {
     sizes.most - sizes.least <= if number % 3 == 0 or rate is :one_half { 0 } else { 3 }
-  } by {
-    if result is some(sizes) {
-      count_is(rate, number, 8 * (sizes.least + frames.checksum_size) + 6)
-      count_is(rate, number, 8 * (sizes.most + frames.checksum_size) + 6)
-    }
   }
 
   if length == 0 or length % 8 != 0 { return none }

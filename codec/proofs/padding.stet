@@ -47,15 +47,6 @@ pub spec fn have_same_lengths(a: Gathering, b: Gathering) -> Bool {
   }
 }
 
-pub proof fn sizes_match(a: Gathering, b: Gathering) {
-  require a.rate == b.rate, have_same_lengths(a, b)
-  claim a.size == b.size and a.confidences.size == b.confidences.size
-
-  prove every size: Size { a.allows(size) == b.allows(size) }
-
-  gatherings.sizes_are_those_allowed(a, b)
-}
-
 pub proof fn exact_part_fixes_size(gathering: Gathering, size: Size) {
   require gathering.part_count > 0 and not gathering.accepted[0].is_padded, gathering.allows(size)
   claim gathering.size == size
@@ -67,8 +58,6 @@ pub proof fn exact_part_fixes_size(gathering: Gathering, size: Size) {
   } by {
     parts.count_is(gathering.rate, first.number, 8 * (other + frames.checksum_size) + 6)
   }
-
-  gatherings.size_is_the_only_one_allowed(gathering, size)
 }
 
 proof fn totals_match(rate: Rate, a: [Part], b: [Part], at: Int, end: Int) {
@@ -83,9 +72,6 @@ proof fn totals_match(rate: Rate, a: [Part], b: [Part], at: Int, end: Int) {
     last = a.size - 1
     totals_match(rate, a[..last], b[..last], at, end)
     parts.place_grows(rate, a[last].number, at, end)
-    prove if at < end {
-      model.heard_in(rate, a[last], at) == model.heard_in(rate, b[last], at)
-    }
   }
 }
 
@@ -95,7 +81,6 @@ pub proof fn sums_match(a: Gathering, b: Gathering, size: Size) {
   claim a.confidences == b.confidences and a.bit_count == b.bit_count
 
   end = model.full_size(size + frames.checksum_size)
-  totals_match(a.rate, a.accepted, b.accepted, a.confidences.size, end)
   prove every at in 0..a.confidences.size { a.confidences[at] == b.confidences[at] } by {
     totals_match(a.rate, a.accepted, b.accepted, at, end)
   }

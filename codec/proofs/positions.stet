@@ -131,7 +131,6 @@ pub proof fn comes_after(rate: Rate, number: PartNumber, index: Int, end: Int) {
   }
 
   place_is(rate, number, at)
-  place_grows(rate, number, min(at, end), max(at, end))
 }
 
 // Sending a part

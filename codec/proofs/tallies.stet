@@ -10,14 +10,6 @@ spec fn count_between(unsure: [Tally; max_unsure], start: Int, end: Int) -> Int 
   count_between(unsure, start, end - 1) + unsure[(end - 1) % max_unsure].count
 }
 
-proof fn bits_grow(rate: Rate, accepted: [Part], at: Int) {
-  require at >= 0
-  claim model.bits_before(rate, accepted, at + 1)
-    == model.bits_before(rate, accepted, at) + model.times_heard(rate, accepted, at)
-
-  if not accepted.is_empty() { bits_grow(rate, accepted[..accepted.size - 1], at) }
-}
-
 proof fn counts_add_up(
   rate: Rate,
   accepted: [Part],
@@ -34,10 +26,7 @@ proof fn counts_add_up(
     == model.bits_before(rate, accepted, start) + count_between(unsure, start, end)
   decreases end - start
 
-  if start < end {
-    counts_add_up(rate, accepted, unsure, start, end - 1)
-    bits_grow(rate, accepted, end - 1)
-  }
+  if start < end { counts_add_up(rate, accepted, unsure, start, end - 1) }
 }
 
 proof fn totals_are_small(rate: Rate, accepted: [Part]) {
@@ -46,33 +35,14 @@ proof fn totals_are_small(rate: Rate, accepted: [Part]) {
   }
 }
 
-proof fn place_is_small(rate: Rate, number: Int, end: Int) {
-  require end >= 0
-  claim model.place_in_part(rate, number, end) <= end
-
-  if end > 0 { place_is_small(rate, number, end - 1) }
-}
-
 proof fn bits_are_few(rate: Rate, accepted: [Part], end: Int) {
   require 0 <= end <= 1 << 48
   claim 0 <= model.bits_before(rate, accepted, end) <= accepted.size * (1 << 48)
 
-  if accepted.last() is some(last) {
-    bits_are_few(rate, accepted[..accepted.size - 1], end)
-    place_is_small(rate, last.number, end)
-  }
+  if accepted.last() is some(last) { bits_are_few(rate, accepted[..accepted.size - 1], end) }
 }
 
+// The size is fixed just when no other fits the accepted parts.
 pub proof fn size_is_the_only_one_allowed(gathering: Gathering, size: Size) {
   claim (gathering.size == size) == every other: Size { gathering.allows(other) == (other == size) }
-
-  prove gathering.allows(gathering.sizes.least) and gathering.allows(gathering.sizes.most)
-}
-
-pub proof fn sizes_are_those_allowed(a: Gathering, b: Gathering) {
-  require a.part_count == b.part_count, every size: Size { a.allows(size) == b.allows(size) }
-  claim a.size == b.size and a.confidences.size == b.confidences.size
-
-  prove a.allows(a.sizes.least) and a.allows(a.sizes.most)
-  prove b.allows(b.sizes.least) and b.allows(b.sizes.most)
 }

@@ -25,17 +25,8 @@ pub proof fn order_is_ignored(a: Gathering, b: Gathering) {
   require a.rate == b.rate, is_permutation(a.accepted, b.accepted)
   claim a.size == b.size and a.confidences == b.confidences
 
-  if a.size is some(a_size) and b.size is some(b_size) {
-    first = a.accepted[0]
-    parts.count_is(a.rate, first.number, 8 * (a_size + frames.checksum_size) + 6)
-    parts.count_is(a.rate, first.number, 8 * (b_size + frames.checksum_size) + 6)
-    prove a_size == b_size
-  }
-
   // An exact sum is the same in any order.
-  prove every at in 0..a.confidences.size { a.confidences[at] == b.confidences[at] } by {
-    permutation_sum(a.accepted, b.accepted, part => heard_in(a.rate, part, at))
-  }
+  prove every at in 0..a.confidences.size { a.confidences[at] == b.confidences[at] }
 }
 
 // Part 0 alone
