@@ -209,62 +209,72 @@ call. That relies on how Stet's `random` makes its numbers, and the tests in lin
 changes.
 
 ## What's proved, checked and tested
-The claims on `decode`, `decode_padded` and `decode_gathering` are in proved.stet, and hold for any
-decoder, whatever it decoded before. "The plain decoder" is the one in codec/model.stet, which works
-a bit at a time with exact integers and calls none of the package's code. The lemmas are in
-codec/proofs/ and link/proofs/.
+"The model" is a plain encoder and decoder, in codec/model.stet. It works a bit at a time with exact
+integers, and calls none of the package's code. The claims on decoding are in proved.stet, and the
+lemmas are in codec/proofs/ and link/proofs/.
 
-**Proved**
+**Proved of encoding and decoding**
 - Without noise, every report comes back exactly, at every rate and however faintly each bit is
   heard.
-- No byte metric overflows, however long or noisy the report. Each is the plain decoder's metric,
-  less what renormalising has taken off. A `ceiling` that's any higher is refused.
-- `decode` returns a report just when the plain decoder finds that report and its right checksum,
-  even in a tie, and whether the frame was searched or read directly. The one exception is silence,
-  in which every confidence is 0. That's always refused.
-- No other report of the same size fits what was heard better than the one that's returned. A
-  contradicted bit costs the receiver's confidence in it, and one that wasn't sent costs nothing.
-- Nothing that a decoder did before changes its answer.
-- `encode` gives exactly `bit_count` bits, and they're the model's. `report_size` undoes
-  `bit_count`, and `decode` says `:wrong_length` just when no report takes that many bits.
+- `encode` and `encode_part` give the model's bits, and just as many as `bit_count` and
+  `part_bit_count` say. `report_size` undoes `bit_count`.
+- `decode` returns a report just when the model finds that report and its right checksum, even in a
+  tie. The one exception is silence, in which every confidence is 0. That's always refused.
+- No other report of the same size fits what was heard better than the one that's returned, though
+  one may fit as well. A contradicted bit costs the receiver's confidence in it, and one that wasn't
+  sent costs nothing.
+- `decode` says `:wrong_length` just when no report takes that many bits.
 - `decode_padded` says `:wrong_length` just when no report has that length once it's padded.
   Otherwise it gives the report or refusal that `decode` gives with the padding cut off, whatever
   was heard of the padding.
+- Nothing that a decoder did before changes its answer.
+- The decoder's one-byte metrics never overflow, however long or noisy the report.
 - `encode`, `decode` and `decode_padded` always return, and never panic, as long as memory lasts.
-- The search, its traceback and the direct read never allocate. Between runs of the search, the list
-  of choices may grow, but never past a row for each byte of the frame.
-- `encode_part` gives exactly `part_bit_count` bits, and they're the model's.
-- A gathering refuses a part as too many just when it has 1,000. Otherwise it accepts a part just
-  when one size of report gives it, and each part accepted before, the length that was heard. A
-  refused part changes nothing, and the counts are those of the accepted parts, without padding.
-- A gathering's size is fixed just when only one fits its parts. That's so after any exact part, any
-  part 0, and any part at `:one_half`. Until then its sums and its count of bits cover the smallest
-  size that fits, and it gives no report.
-- A gathering holds the exact sums of the parts accepted since it was emptied, and they never
-  overflow. `decode_gathering` returns a report just when the plain decoder finds it, and its right
-  checksum, in the limited sums at `:one_half`, unless they're all 0. It says `:wrong_length` just
-  when the gathering is empty. It, `add` and `add_padded` always return, and never panic, as long as
-  memory lasts.
-- What's heard of a part's padding never changes a gathering's size, counts or answer, even while
-  its size is open. Once that's fixed, they're what they would be with all the padding cut off.
-- Gatherings at one rate that accepted the same parts, in any order, give the same answer. Decoding
-  only reads a gathering, so it can't change a later answer.
-- Part 0 alone gives just the report or refusal that `decode` gives for it.
+- The search's inner loops never allocate, and it keeps at most 64 bytes of choices for each byte of
+  the longest frame so far. The rest of a decoder's use of memory is only tested.
+
+**Proved of gatherings**
 - Without noise, any of a report's parts that include part 0 give it back, up to 1,000 of them, at
   every rate and however faintly each bit is heard.
-- A weaker link never gets a higher rate from `rate_for`. Nor does a longer report, *if* its margin
-  is no smaller, and both margins are from 0 to 12 dB.
+- Part 0 alone gives just the report or refusal that `decode` gives for it.
+- A gathering refuses a part as too many just when it has 1,000. Otherwise it accepts a part just
+  when some size of report fits its length and those of the parts before it. A refused part changes
+  nothing.
+- Its size is fixed just when only one size fits. That's so after any exact part, any part 0, and
+  any part at `:one_half`.
+- While the size is open, it gives no report. Its count of bits is that of the smallest size that
+  fits, so it may be too low.
+- Once the size is fixed, it has the exact counts and sums of the parts accepted since it was
+  emptied, and they never overflow. Its size, counts and answer are what they would be with all the
+  padding cut off.
+- `decode_gathering` then answers as `decode` does at `:one_half`, for those sums limited to -15
+  through 15. It says `:wrong_length` just when the gathering is empty.
+- What's heard of the padding never changes the size, counts or answer, *if* all the parts were sent
+  for one size of report. While the size is open, a longer report's part can be accepted, and make
+  earlier padding count as bits.
+- Gatherings at one rate that accepted the same parts, in any order, give the same answer. Decoding
+  only reads a gathering, so it can't change a later answer.
+- `add`, `add_padded` and `decode_gathering` always return, and never panic, as long as memory
+  lasts.
+
+**Proved of `rate_for` and the ice**
+- A weaker link never gets a higher rate. Nor does a longer report, *if* its margin is no smaller,
+  and both margins are from 0 to 12 dB.
 - In `ice`, every loop ends, and nothing panics but the checks that are listed below.
-- A confidence that the channel estimates, and doesn't doubt, is the exact one, *if* the amplitude
-  is at most 10^20, its estimate is right to a part in 10^7 (or to 10^-9) and isn't negative, and
-  the noise is right to 10^-6 and is at most 14 either way.
+- When a channel trusts its quick estimate of a confidence, that's the exact confidence, *if* it was
+  made from good estimates of the signal and the noise. The signal's amplitude must be at most
+  10^20, and its estimate right to a part in 10^7 (or to 10^-9) and not negative. The noise must be
+  at most 14 either way, and its estimate right to 10^-6.
 
 **Where the proofs stop.** These are only tested:
 - That the model is the standard code. The package agrees with a second plain encoder and decoder
   (codec/plain.tests), the rates have their published free distances, and errors within those
   distances are corrected.
-- That the checksum catches damage. The proofs use the package's own checksum, and would hold for a
-  poor one. A frame with any one bit changed is refused, and so is pure noise.
+- That the checksum catches damage, so that a report returned through noise is the one that was
+  sent. The proofs would hold for a poor checksum too. A frame with any one bit changed is refused,
+  and so is pure noise. **It's known to miss some dropouts:** if a report has four-byte readings
+  that are each followed by their own CRC-32, an unheard one can come back as 0xFF bytes (see
+  REVIEWS.md).
 - That a stuck receiver is refused, for reports of under 40 bytes. Frames of all zeros or all ones
   fail the checksum at every size up to a megabyte, but not at all sizes (see NOTES.md).
 - That a decoder only allocates for a longer report than any before, up to half a megabyte. It
@@ -280,7 +290,7 @@ codec/proofs/ and link/proofs/.
   on a link of -1 dB.
 - How much memory a decoder asks for. slow/huge_report.sh decodes a report of 400 MB, and isn't in
   the gate.
-- That a frame without errors does take the direct read, and that the last sent byte is padded with
+- That a frame without errors is read without a search, and that the last sent byte is padded with
   zeros.
 - The conditions of the ice's proof. The amplitude's bounds are tested on random sites, over the
   whole range of floats (link/fading.tests). The noise's error is compared with Stet's
