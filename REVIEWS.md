@@ -55,3 +55,47 @@ README.md or NOTES.md names each of these gaps, so they aren't counted as bugs.
   says, and the owner has settled them. NOTES.md's 2.9 GB of zeros is too large to try here.
 - A reused gathering's memory. After 10,000 bytes, a report of 10,001 doubles its room, to 96 bytes
   for each byte of the frame where README.md says 48.
+
+## 2027-01-07, at 7d261c5
+I found no new bug. The code hasn't changed since the review above, so its bug is still open.
+
+### For the owner to decide
+**Two reports can come back as a third that nobody sent, if their records have their own CRC-32s.**
+README.md leaves it to the caller to know which report was heard, so this isn't counted as a bug.
+But it also gives a wrong report one chance in 2^32, and here it's certain. Unlike the bug above, it
+isn't confined to four-byte readings, and no 0xFF bytes give it away.
+
+Report A has the records "pressure=612kPa" and "tilt=1.1", and B has "pressure=655kPa" and
+"tilt=9.7". Each record is followed by `crc.crc32(0, record)`, lowest byte first. At `:one_half`,
+add A's part 0, heard at 15 but with confidences of 0 from bit 343 on. It's refused. The probe then
+takes new readings, and sends B's part 3, which is heard at 15 but with 0 before bit 343.
+`decode_gathering` returns "pressure=612kPa" with "tilt=9.7", and both records' CRCs are right.
+- It's the same at all five rates, with the change at 60% of the bits. With the inner CRCs highest
+  byte first, all five are refused.
+- `decode` returns a mixture too, if it hears the start of A and the rest of B, as when a second
+  probe drowns out the first. At `:one_half`, a change at any bit from 305 to 398, of 572, does it.
+- Noise alone seldom does. On steady links of -3 to 3 dB, with such readings changed after part 2,
+  3 of 300,000 exchanges returned a mixture.
+
+### What else I tried, and found no bug in
+All of this was from another project, after `stet add`.
+- Other builds. I sent 800 reports in padded parts, over eight sites, with the extreme seeds. A
+  release, plain, `--dev`, `--debug`, `--min` and `--no-avx512` builds, JavaScript and Wasm all gave
+  the same confidences and answers, and valgrind found nothing. ARM and RISC-V build, but I didn't
+  run them. The runtimes for Mac and Windows aren't installed here.
+- Their speed. Searching 500,000 bytes takes 0.01 s in a plain build, 0.1 s in Wasm, 3.4 s by
+  `stet run`, and 6 s in JavaScript.
+- A receiver's mistakes: the wrong rate or part number, a reception that's cut, late, too long,
+  slipped, doubled, inverted or reversed, and bytes heard lowest bit first. The reports had up to
+  199 bytes of zeros, 0xFF, text, random bytes or another report's encoding. Of 74 million calls, 11
+  million failed the checksum, and none gave a wrong report.
+- `rate_for` at each threshold, on 64 to 500,000 bytes of zeros, 0xFF, text and small numbers. Zeros
+  fare worse than 0xFF, but the worst lost 1.05 in 1,000, and none came back wrong.
+- A report of 600 MB through the ice, whose 5.5 billion bits don't fit a 32-bit count. It came back
+  in 24 s, with 6.5 GB.
+- Logs of 20 MB that fade away as they're sent, and gatherings of up to 50 MB that get part 0 last.
+  Time grew with the size. Until part 0 comes, the decoder can need README.md's 64 more bytes for
+  each byte of the frame, even on a good link.
+- Sixteen links in tasks, copies of a channel, gathering and decoder made between parts, and writing
+  over a returned report. None changed an answer.
+- The five programs in examples/. Their losses and counts of bits agree with README.md.
