@@ -1,3 +1,6 @@
+import arrays
+import random
+
 // The expected value is from zlib's crc32, given the same starting value.
 expect seal("123456789") == concat(["123456789", [0x0f, 0x57, 0xb7, 0x62]])
 
@@ -21,4 +24,12 @@ test "no frame of all zeros or all ones is intact, up to a megabyte" {
     expect running.le_bytes() != [byte; 4]
     running = crc.crc32(running, [byte])
   }
+}
+
+// If damage that one report hides were hidden by all, then some layout of records would always let
+// it through. That's so of every CRC, whatever its polynomial or starting value.
+test "the change from one frame to another doesn't leave a third intact" (size: u8, seed: u32) {
+  var rng = random.new(seed)
+  [a, b, c] = arrays.map([0; 3], _ => seal(rng.bytes(8 + Int(size))))
+  expect not is_intact(List.filled_by(c.size, index => a[index] ^ b[index] ^ c[index]))
 }
