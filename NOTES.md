@@ -8,6 +8,10 @@
   later parts settle the size, as any part 0 does. The price is that a report of a few bytes, which
   exact parts 1 and 2 alone can give by luck, waits for its size. The other choice is to let the
   caller give the size.
+- Is one chance in 2^31 near enough to rule 16's "about once in 2^32"? One of the checksum's 32 bits
+  is a parity bit, which makes rule 17 certain at every size. So damage to an odd number of a
+  frame's bits never passes, and damage to an even number passes once in 2^31 times. That's once in
+  2^32 on average, and at worst twice as often. A plain hash would even it out, and lose rule 17.
 
 ## What must always hold
 1. Without noise, every report comes back exactly, at every rate.
@@ -30,13 +34,16 @@
 14. What's heard of the padding never changes an answer.
 15. Decoding a padded reception gives the same report or refusal as decoding it with its padding cut
     off.
+16. Whatever a report holds, even checksums of its own, a dropout or a change to another report
+    gives a report that nobody sent only about once in 2^32 decodings. Forgery is out of scope.
+17. A frame with one bit changed is always refused, and so is a frame of all zeros or all ones.
 
 ## Other rules
 - An empty report is allowed, and costs the bits of its checksum and tail.
 - Silence, in which every confidence is 0, fails with `:bad_checksum` at any length that a report
   has.
-- A receiver that hears every bit as a 0 can't be told from a report that really sends only zeros.
-  There is one: 2,923,630,140 zero bytes have a checksum of zero, and are returned like any others.
+- A receiver that hears every bit as a 0 is always refused. One that hears every bit as a 1 is
+  refused for any report of up to 3 GB, and past that it's judged by the checksum like any damage.
 - If several paths tie for the best score, the decoder takes one of them, and always the same one.
 - A part whose confidences are all 0 is accepted like any other. Its length says as much about the
   size, and it counts toward the 1,000 parts.

@@ -97,11 +97,11 @@ of the full code gets the exact sum of what was heard of it. Those sums, limited
 are decoded at `:one_half`. A gathering takes 48 bytes for each byte of the frame, however many
 parts it has.
 
-**Each decoding is another chance in 2^32 of a wrong report.** So decoding after each of six parts
-takes six such chances.
+**Each decoding is another chance, of about one in 2^32, of a wrong report.** So decoding after each
+of six parts takes six such chances.
 
-On top_up.stet's fading link, with up to six transmissions each, resending delivers 629 of 1,000
-reports in 1.86 million bits. Topping up delivers 997 in 0.91 million.
+On top_up.stet's fading link, with up to six transmissions each, resending delivers 630 of 1,000
+reports in 1.86 million bits. Topping up delivers 995 in 0.91 million.
 
 ## Radios that only send whole bytes
 The probe sends all of `encode`'s or `encode_part`'s `bytes`, with the last one's padding. The
@@ -155,13 +155,26 @@ nothing that was heard before it is lost.
   a row lose 84% of reports at `:seven_eighths`, and sixteen lose 62% at `:one_half`.
 - Tied paths aren't tried against the checksum, since each try is another chance for a wrong report.
 - A barely heard frame is judged by its checksum like any other, and only complete silence is always
-  refused. At 1,490,414,806 bytes, silence with one faint bit in it can be returned as a report of
-  0xFF bytes. That's the checksum's one chance in 2^32, at a size that no probe sends.
+  refused.
+- A damaged frame passes its checksum about once in 2^32 times, whatever the report holds. It never
+  does if an odd number of its bits are wrong, and does once in 2^31 times if an even number are.
+  Unlike a CRC, the checksum is no surer of a short burst than of a long one.
 
 ## The code
-A frame is the report, its CRC-32 (started from 0x49434521, and sent lowest byte first) and six zero
-bits. Each byte goes in highest bit first. The code has constraint length 7 and the polynomials 171
-(x) and 133 (y) in octal, with DVB-S's puncturing patterns. A step's x is sent before its y.
+A frame is the report and then its checksum, which is a 32-bit number, lowest byte first.
+- The checksum's low 31 bits are the low 31 bits of the report's XXH64 hash (the standard 64-bit
+  xxHash), with a seed of 22.
+- Its highest bit is whichever gives the whole frame an odd number of ones.
+
+The encoder takes the frame's bytes, each highest bit first, and then six zero bits. The code has
+constraint length 7 and the polynomials 171 (x) and 133 (y) in octal. So if b0 is a step's bit, and
+b1 to b6 are the ones before it, latest first, with zeros before the frame starts:
+
+    x = b0 ^ b1 ^ b2 ^ b3 ^ b6
+    y = b0 ^ b2 ^ b3 ^ b5 ^ b6
+
+A step's x is sent before its y. The rate's puncturing pattern, which is DVB-S's, says which of them
+are sent. It has a digit for each step, starts from the left at the first step, and repeats.
 
 | Rate | x sent | y sent | Es/N0 that loses about 0.1% of 64-byte reports |
 |-|-|-|-|
@@ -171,14 +184,26 @@ bits. Each byte goes in highest bit first. The code has constraint length 7 and 
 | `:five_sixths` | 10101 | 11010 | 5 dB |
 | `:seven_eighths` | 1000101 | 1111010 | 5.6 dB |
 
-`rate_for` rounds those up, to thresholds of 3, 4, 5 and 6 dB for `:two_thirds` to `:seven_eighths`.
-Losses grow with a report's size, so it adds a margin. That's 0 up to 64 bytes, and then ln(size /
-64) / ln(20), a decibel for each factor of 20: 1 dB at 1,280 bytes, and 2 dB at 25,600. The answer
-is the highest rate whose threshold, plus the margin, the link reaches. So at 6 dB, 64 bytes get
-`:seven_eighths` and 500,000 get `:two_thirds`. Past 64 bytes, a link within 10^-9 dB of an edge may
-get either rate. A link that reaches none, or whose ratio is NaN, gets `:one_half`, which may still
-lose the report. The rule is for a steady link, so if yours may fade, pass the weakest ratio that
-you expect.
+Here's the report "ice", in hex. The sent bits are packed highest first, and padded with zeros.
+
+| Step | Result |
+|-|-|
+| The report, which has 12 ones | `69 63 65` |
+| Its XXH64, with a seed of 22 | `0x9476785c7bd7f3e2` |
+| The low 31 bits, which have 22 ones | `0x7bd7f3e2` |
+| 12 + 22 is even, so the highest bit is 1 | `0xfbd7f3e2` |
+| The frame | `69 63 65 e2 f3 d7 fb` |
+| The 124 bits sent at `:one_half` | `35 da 55 4b b8 be 61 54 e8 5b 2a e1 23 c4 e1 b0` |
+| The 83 bits sent at `:three_quarters` | `26 86 5d 9f 46 58 7d 98 0e 58 a0` |
+
+`rate_for` rounds the rates' Es/N0 up, to thresholds of 3, 4, 5 and 6 dB for `:two_thirds` to
+`:seven_eighths`. Losses grow with a report's size, so it adds a margin. That's 0 up to 64 bytes,
+and then ln(size / 64) / ln(20), a decibel for each factor of 20: 1 dB at 1,280 bytes, and 2 dB at
+25,600. The answer is the highest rate whose threshold, plus the margin, the link reaches. So at 6
+dB, 64 bytes get `:seven_eighths` and 500,000 get `:two_thirds`. Past 64 bytes, a link within 10^-9
+dB of an edge may get either rate. A link that reaches none, or whose ratio is NaN, gets
+`:one_half`, which may still lose the report. The rule is for a steady link, so if yours may fade,
+pass the weakest ratio that you expect.
 
 The decoder keeps 64 one-byte metrics in a vector, and renormalises them when one nears the top. It
 stores one bit per state per step, and traces back as far as the paths to all 64 states agree. So it
@@ -272,11 +297,11 @@ lemmas are in codec/proofs/ and link/proofs/.
   distances are corrected.
 - That the checksum catches damage, so that a report returned through noise is the one that was
   sent. The proofs would hold for a poor checksum too. A frame with any one bit changed is refused,
-  and so is pure noise. **It's known to miss some dropouts:** if a report has four-byte readings
-  that are each followed by their own CRC-32, an unheard one can come back as 0xFF bytes (see
-  REVIEWS.md).
+  and so is pure noise. test/checked_records.sh tries every dropout, and every place to change to
+  another report, on reports whose records have checksums of their own. No test is long enough to
+  measure one chance in 2^32, so that figure rests on XXH64 mixing well.
 - That a stuck receiver is refused, for reports of under 40 bytes. Frames of all zeros or all ones
-  fail the checksum at every size up to a megabyte, but not at all sizes (see NOTES.md).
+  fail the checksum at every size up to a megabyte.
 - That a decoder only allocates for a longer report than any before, up to half a megabyte. It
   reserves the room that the choices grow into, and is tested on frames whose paths meet and on ones
   whose paths don't.

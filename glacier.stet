@@ -195,7 +195,7 @@ fn Decoder.recover(edit self, rate: Rate, received: [Confidence]) -> Size fails 
 
   if not frames.is_intact(@frame[..frame_size]) { fail :bad_checksum }
 
-  // Silence decodes to all ones, which is the right checksum for a report of 1,490,414,806 bytes.
+  // Every frame fits silence equally well, so refusing it mustn't depend on how ties are broken.
   if received.all(heard => heard == 0) { fail :bad_checksum }
   size
 }

@@ -360,11 +360,11 @@ fn part_of_ice(number: PartNumber) -> (Int, Text) {
 }
 
 test part_of_ice {
-  0         => (83, "26865d9f4866d6dbd40c00")
-  1         => (21, "e5b300")
-  2         => (20, "f43ae0")
-  4         => (21, "e5b300")
-  1_000_000 => (21, "e5b300")
+  0         => (83, "26865d9f46587d980e58a0")
+  1         => (21, "e592c8")
+  2         => (20, "f46330")
+  4         => (21, "e592c8")
+  1_000_000 => (21, "e592c8")
 }
 
 test "part 0 is what the rate sends" (rate: Rate, report: List<u8>) {

@@ -1,15 +1,27 @@
-// A frame is a report followed by its checksum.
+// A frame is a report followed by its checksum, which is 31 bits of a hash and a parity bit.
+//
+// A CRC won't do. It's linear, so records that end in their own CRC can stand in for each other.
+// Nor will a hash alone, since it could miss a single changed bit, or pass a frame of all zeros.
 
-import crc
+import xxh
 
 pub const checksum_size = 4
 
-// With the usual starting value of 0, a frame of four zero bytes would be a valid empty report, and
-// that's just what silence can decode to. So the CRC starts from the letters "ICE!".
-const checksum_start: u32 = 0x4943_4521
+// With most seeds, what a stuck receiver decodes to is intact at some size under 3 GB.
+const seed: u64 = 22
 
-// Lowest byte first, so that the checksum continues the CRC's own order.
-fn checksum(report: [u8]) -> [u8; checksum_size] { crc.crc32(checksum_start, report).le_bytes() }
+// The highest bit gives the frame an odd number of ones.
+fn checksum(report: [u8]) -> [u8; checksum_size] {
+  hash = u32.wrap(xxh.xxh64(report, seed)) & 0x7fff_ffff
+  is_odd = has_odd_ones(report) != (hash.count_ones() % 2 == 1)
+  (if is_odd { hash } else { hash | 0x8000_0000 }).le_bytes()
+}
+
+fn has_odd_ones(bytes: [u8]) -> Bool {
+  var folded: u8 = 0
+  for byte in bytes { folded ^= byte }
+  folded.count_ones() % 2 == 1
+}
 
 pub fn seal(report: [u8]) -> List<u8> {
   claim result.size == report.size + checksum_size and result[..report.size] == report

@@ -1,8 +1,16 @@
 import arrays
+import codec
 import random
 
-// The expected value is from zlib's crc32, given the same starting value.
-expect seal("123456789") == concat(["123456789", [0x0f, 0x57, 0xb7, 0x62]])
+fn checksum_in_hex(report: Str) -> Text { codec.hex(seal(report)[report.size..]) }
+
+// The hashes are from xxHash's own C library, given the same seed. "ice" is README.md's example.
+test checksum_in_hex {
+  ""          => "5f7b80f3"
+  "ice"       => "e2f3d7fb"
+  "123456789" => "300e4599"
+  "pressure=612kPa tilt=1.1 temperature=-0.4C" => "3cfd3793"
+}
 
 test "a frame with any one bit changed isn't intact" (report: List<u8>) {
   var frame = seal(report)
@@ -19,17 +27,18 @@ test "a frame with any one bit changed isn't intact" (report: List<u8>) {
 
 test "no frame of all zeros or all ones is intact, up to a megabyte" {
   byte = each(u8(0), u8(0xff))
-  var running = checksum_start
+  var running = xxh.Xxh64.new(seed)
   for _ in 0..1_000_000 {
-    expect running.le_bytes() != [byte; 4]
-    running = crc.crc32(running, [byte])
+    // The checksum's first 31 bits are enough to tell.
+    expect u32.wrap(running.digest()) <<% 1 != (u32(byte) * 0x0101_0101) <<% 1
+    running.add([byte])
   }
 }
 
 // If damage that one report hides were hidden by all, then some layout of records would always let
 // it through. That's so of every CRC, whatever its polynomial or starting value.
-test "the change from one frame to another doesn't leave a third intact" (size: u8, seed: u32) {
-  var rng = random.new(seed)
+test "the change from one frame to another doesn't leave a third intact" (size: u8, draw: u32) {
+  var rng = random.new(draw)
   [a, b, c] = arrays.map([0; 3], _ => seal(rng.bytes(8 + Int(size))))
   expect not is_intact(List.filled_by(c.size, index => a[index] ^ b[index] ^ c[index]))
 }

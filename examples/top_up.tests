@@ -5,6 +5,6 @@ test "topping up delivers more reports than resending, in fewer bits" {
   var stdout = FakeStdout.new()
   with Console = edit stdout, Log = FakeLog.new() { expect main() == 0 }
   expect stdout.out.utf8_lossy()
-    == "resend: delivered 629 of 1000 reports, and sent 1,864,356 bits\n"
-      + "top_up: delivered 997 of 1000 reports, and sent 911,873 bits\n"
+    == "resend: delivered 630 of 1000 reports, and sent 1,857,437 bits\n"
+      + "top_up: delivered 995 of 1000 reports, and sent 908,724 bits\n"
 }
