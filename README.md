@@ -252,6 +252,8 @@ lemmas are in codec/proofs/ and link/proofs/.
 - `decode_padded` says `:wrong_length` just when no report has that length once it's padded.
   Otherwise it gives the report or refusal that `decode` gives with the padding cut off, whatever
   was heard of the padding.
+- A frame with one bit changed always fails its checksum, and so does a frame of all zeros or all
+  ones, at every size.
 - Nothing that a decoder did before changes its answer.
 - The decoder's one-byte metrics never overflow, however long or noisy the report.
 - `encode`, `decode` and `decode_padded` always return, and never panic, as long as memory lasts.
@@ -295,13 +297,12 @@ lemmas are in codec/proofs/ and link/proofs/.
 - That the model is the standard code. The package agrees with a second plain encoder and decoder
   (codec/plain.tests), the rates have their published free distances, and errors within those
   distances are corrected.
-- That the checksum catches damage, so that a report returned through noise is the one that was
-  sent. The proofs would hold for a poor checksum too. A frame with any one bit changed is refused,
-  and so is pure noise. test/checked_records.sh tries every dropout, and every place to change to
-  another report, on reports whose records have checksums of their own. No test is long enough to
-  measure one chance in 2^32, so that figure rests on XXH64 mixing well.
-- That a stuck receiver is refused, for reports of under 40 bytes. Frames of all zeros or all ones
-  fail the checksum at every size up to a megabyte.
+- That the checksum catches other damage, so that a report returned through noise is the one that
+  was sent. The proofs would hold for a poor hash too. Pure noise is refused, and
+  test/checked_records.sh tries every dropout, and every place to change to another report, on
+  reports whose records have checksums of their own. No test is long enough to measure one chance in
+  2^32, so that figure rests on XXH64 mixing well.
+- That a stuck receiver is refused, for reports of under 40 bytes.
 - That a decoder only allocates for a longer report than any before, up to half a megabyte. It
   reserves the room that the choices grow into, and is tested on frames whose paths meet and on ones
   whose paths don't.

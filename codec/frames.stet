@@ -3,6 +3,8 @@
 // A CRC won't do. It's linear, so records that end in their own CRC can stand in for each other.
 // Nor will a hash alone, since it could miss a single changed bit, or pass a frame of all zeros.
 
+part proofs/parity
+
 import xxh
 
 pub const checksum_size = 4
@@ -12,14 +14,27 @@ const seed: u64 = 22
 
 // The highest bit gives the frame an odd number of ones.
 fn checksum(report: [u8]) -> [u8; checksum_size] {
+  claim (ones_in(report) + ones_in(result)) % 2 == 1
+
   hash = u32.wrap(xxh.xxh64(report, seed)) & 0x7fff_ffff
   is_odd = has_odd_ones(report) != (hash.count_ones() % 2 == 1)
-  (if is_odd { hash } else { hash | 0x8000_0000 }).le_bytes()
+  whole = if is_odd { hash } else { hash | 0x8000_0000 }
+  prove whole.count_ones() == hash.count_ones() + Int(not is_odd) by bits
+  proof word_ones(whole, whole.le_bytes())
+  whole.le_bytes()
 }
 
 fn has_odd_ones(bytes: [u8]) -> Bool {
+  claim result == (ones_in(bytes) % 2 == 1)
+
   var folded: u8 = 0
-  for byte in bytes { folded ^= byte }
+  for index, byte in bytes {
+    invariant folded.count_ones() % 2 == ones_in(bytes[..index]) % 2
+
+    proof xor_adds_parity(folded, byte)
+    folded ^= byte
+  }
+
   folded.count_ones() % 2 == 1
 }
 
