@@ -302,7 +302,10 @@ lemmas are in codec/proofs/ and link/proofs/.
   test/checked_records.sh tries every dropout, and every place to change to another report, on
   reports whose records have checksums of their own. No test is long enough to measure one chance in
   2^32, so that figure rests on XXH64 mixing well.
-- That a stuck receiver is refused, for reports of under 40 bytes.
+- That a stuck receiver is refused. It's decoded for reports of under 40 bytes, and of 64. Above
+  `:one_half`, one that hears only 1s doesn't give a frame of all ones, so test/stuck_receiver.sh
+  tries its frames at every size up to 50 MB. slow/stuck_receiver.sh goes on to 3 GB, and isn't in
+  the gate.
 - That a decoder only allocates for a longer report than any before, up to half a megabyte. It
   reserves the room that the choices grow into, and is tested on frames whose paths meet and on ones
   whose paths don't.

@@ -214,6 +214,22 @@ test "silence or a stuck receiver is never taken for a report" {
   }
 }
 
+test "64 bytes come back when heard faintly, but not from silence or a stuck receiver" {
+  (rate, length) = each(
+    (Rate.one_half, 1100),
+    (Rate.two_thirds, 825),
+    (Rate.three_quarters, 734),
+    (Rate.five_sixths, 660),
+    (Rate.seven_eighths, 629),
+  )
+  report = random.new(1).bytes(64)
+  received = heard(encode(rate, report), 1)
+  var decoder = Decoder.new()
+  expect received.size == length
+  expect decoder.decode(rate, received) == report
+  expect decoder.decode(rate, List.filled(length, i8(each(0, 15, -15)))) fails :bad_checksum
+}
+
 test "a length that no report has is refused" {
   rate = each(Rate.all)
   var decoder = Decoder.new()

@@ -10,6 +10,7 @@ import xxh
 pub const checksum_size = 4
 
 // With most seeds, what a stuck receiver decodes to is intact at some size under 3 GB.
+// slow/stuck_receiver.sh checks that it isn't with this one.
 const seed: u64 = 22
 
 // The highest bit gives the frame an odd number of ones.
