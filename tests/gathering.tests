@@ -265,6 +265,20 @@ test "an emptied gathering keeps its room, even after a shorter report at anothe
   }
 }
 
+test "a gathering that's reused for a report one byte longer takes only that report's room" {
+  rate = each(Rate.all)
+  parts = [10_000, 10_001].map(size => heard(rate, random.new(1).bytes(size), 0))
+  var gathering = Gathering.new(rate)
+  for limit in [481_264, 0] {
+    expect sim.bytes_allocated(() => {
+      for received in parts {
+        gathering.reset(rate)
+        gathering.add(0, received)
+      }
+    }) <= limit
+  }
+}
+
 test "a long log is topped up on a weak link, and gathered again without allocating" {
   set_time_limit(120s)
   log = random.new(2).bytes(500_000)
