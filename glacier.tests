@@ -333,6 +333,21 @@ fn decode_all(edit decoder: Decoder, receptions: [Reception]) {
   }
 }
 
+// Nothing is freed, so all that's been asked for is what's held.
+test "however it's reused, a decoder holds 65 bytes for each byte of the longest frame" (
+  reports: List<(Rate, u8, Hearing)>,
+) {
+  var decoder = Decoder.new(), held = 0, longest = 0
+  for (rate, size, hearing) in reports {
+    receptions = [Reception(rate, 2 * Int(size), hearing)]
+    longest = max(longest, 2 * Int(size) + frames.checksum_size)
+    held += sim.bytes_allocated(() => decode_all(edit decoder, receptions))
+
+    // The frame's copy has a few spare bytes, and no list takes fewer than 16.
+    expect held <= 65 * longest + 16
+  }
+}
+
 test "a decoder never allocates for a reception that it has decoded before" (seed: u32) {
   var rng = random.new(seed), decoder = Decoder.new(), receptions = List<Reception>()
   for _ in 0..5 {
@@ -350,9 +365,11 @@ test "nor for one that it has decoded before and is longer than the room that it
   set_time_limit(120s)
   hearing = each(Hearing.perfect, :paths_apart, :silence, :cut_short)
   var decoder = Decoder.new()
-  var receptions: List<Reception> = [Reception(:seven_eighths, max_reserved_rows + 1000, hearing)]
+  size = max_reserved_rows + 1000
+  var receptions: List<Reception> = [Reception(:seven_eighths, size, hearing)]
   for other in Hearing.all { receptions.push(Reception(:one_half, 10, other)) }
-  decode_all(edit decoder, receptions)
+  expect sim.bytes_allocated(() => decode_all(edit decoder, receptions))
+    <= 65 * (size + frames.checksum_size) + clean.slack
   expect sim.bytes_allocated(() => decode_all(edit decoder, receptions)) == 0
   if hearing is :paths_apart { expect decoder.choices.size > max_reserved_rows }
 }

@@ -369,3 +369,30 @@ test "a gathering whose size is open doesn't grow with its parts" {
 
   expect gathering.size is none
 }
+
+// Nothing is freed, so all that's been asked for is what's held.
+test "however it's reused, a gathering holds 48 bytes for each byte of the longest frame" (
+  reports: List<(Rate, u8)>,
+  seed: u32,
+) {
+  var rng = random.new(seed), gathering = Gathering.new(:one_half), held = 0, longest = 0
+  for (rate, size) in reports {
+    report = rng.bytes(size)
+    longest = max(longest, report.size + 4)
+    held += sim.bytes_allocated(() => gathering.reset(rate))
+    for _ in 0..rng.between(1, 3) {
+      (number, is_padded) = (rng.below(6), rng.chance(0.7))
+      exact = heard(glacier.encode_part(rate, report, number), 15)
+      part = Heard {
+        number,
+        received: if is_padded { padded(exact, 15) } else { exact },
+        is_padded,
+      }
+
+      held += sim.bytes_allocated(() => { expect offer(edit gathering, part) })
+
+      // The gathering's own fields take under half of the 1 KB that's allowed.
+      expect held <= 48 * longest + 512
+    }
+  }
+}
