@@ -29,8 +29,9 @@
     when it was decoded. A refused part changes nothing.
 11. Part 0 alone gives exactly the answer that `decode` gives for it.
 12. Without noise, any of a report's parts that include part 0 give that report back, at every rate.
-13. A gathering's memory grows with the report's size, and not with the number of parts. Once it's
-    emptied, gathering and decoding the same parts again allocates nothing.
+13. A gathering holds 48 bytes for each byte of the longest frame so far, and at most 1 KB more,
+    however many parts it has and however it's reused. Once it's emptied, gathering and decoding the
+    same parts again allocates nothing.
 14. What's heard of the padding never changes an answer.
 15. Decoding a padded reception gives the same report or refusal as decoding it with its padding cut
     off.

@@ -94,8 +94,8 @@ on of those, part 2 is the others, and part n + 3 is part n.
 
 Parts may come in any order, any may be missing, and one that's added twice counts twice. Each bit
 of the full code gets the exact sum of what was heard of it. Those sums, limited to -15 through 15,
-are decoded at `:one_half`. A gathering takes 48 bytes for each byte of the frame, however many
-parts it has.
+are decoded at `:one_half`. A gathering holds 48 bytes for each byte of the longest frame so far, and
+at most 1 KB more, however many parts it has and however it's reused.
 
 **Each decoding is another chance, of about one in 2^32, of a wrong report.** So decoding after each
 of six parts takes six such chances.
@@ -315,6 +315,8 @@ lemmas are in codec/proofs/ and link/proofs/.
 - That a gathering's memory doesn't grow with its parts, and that once it's emptied, gathering and
   decoding the same parts again allocates nothing. That's tested on reports of up to 500,000 bytes,
   and with padded parts on reports of about 100.
+- That a reused gathering holds 48 bytes for each byte of its longest frame, and a decoder at most
+  65. That's tested on random runs of short reports, and on a few long ones.
 - That topping up gets a noisy report through. test/long_top_up.sh sends 500,000 bytes at each rate,
   on a link of -1 dB.
 - How much memory a decoder asks for. slow/huge_report.sh decodes a report of 400 MB, and isn't in

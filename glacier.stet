@@ -8,6 +8,7 @@ must only panic explicitly
 part codec/proofs/margins
 
 import ./codec/bits
+import ./codec/buffers
 import ./codec/clean
 import ./codec/encoder
 import ./codec/frames
@@ -182,7 +183,7 @@ fn Decoder.recover(edit self, rate: Rate, received: [Confidence]) -> Size fails 
 
   size = report_size(rate, received.size) else fail :wrong_length
   frame_size = size + frames.checksum_size
-  @frame.grow_to(frame_size + clean.slack, 0)
+  buffers.grow_exactly(edit @frame, frame_size + clean.slack, 0)
 
   // This is room for the worst case, in which no two paths meet. The search seldom touches more
   // than the first 20 KB, and the rest takes no real memory until it does.

@@ -2,6 +2,7 @@
 
 part proofs/tallies
 
+import ./buffers
 import ./frames
 import ./model { Part }
 import ./parts { PartNumber, Sizes }
@@ -206,8 +207,8 @@ fn Gathering.accept(
 
   end = rates.sent_count(:one_half, least + frames.checksum_size)
   if @part_count == 0 {
-    @sums.grow_to(end, 0)
-    @confidences.grow_to(end, 0)
+    buffers.grow_exactly(edit @sums, end, 0)
+    buffers.grow_exactly(edit @confidences, end, 0)
   } else if end > @sums.size {
     proof counts_add_up(@rate, @accepted, @unsure, @sums.size, end)
     @bit_count += settle(@unsure, end, edit @sums, edit @confidences)

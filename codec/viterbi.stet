@@ -6,6 +6,7 @@ part proofs/traceback
 
 import masks
 import cpu/simd512
+import ./buffers
 import ./model
 import ./proofs/best
 import ./proofs/symbols
@@ -45,7 +46,7 @@ pub fn decode(
     invariant progress.is_right(rate, received, choices, frame)
     decreases frame.size - progress.settled - progress.held
 
-    choices.grow_to(progress.held + progress.next_count(frame.size), [0; 64])
+    buffers.grow_exactly(edit choices, progress.held + progress.next_count(frame.size), [0; 64])
     if progress.run(rate, received, edit choices, edit frame) is some(cost) { return cost }
   }
 }
