@@ -1,13 +1,6 @@
 # Notes
 
 ## Open questions
-- Is it all right that a padded part may leave the size open? The ticket says that the size comes
-  from the length. But above `:one_half`, parts 1 and 2 grow by less than 8 bits for each byte, so
-  up to four sizes share a padded length: at `:three_quarters`, 24 bits may be 2, 3 or 4 bytes. A
-  guess would break rules 10, 12 and 14, and refusing the part would waste it. So it's gathered, and
-  later parts settle the size, as any part 0 does. The price is that a report of a few bytes, which
-  exact parts 1 and 2 alone can give by luck, waits for its size. The other choice is to let the
-  caller give the size.
 - Is one chance in 2^31 near enough to rule 16's "about once in 2^32"? One of the checksum's 32 bits
   is a parity bit, which makes rule 17 certain at every size. So damage to an odd number of a
   frame's bits never passes, and damage to an even number passes once in 2^31 times. That's once in
@@ -32,7 +25,8 @@
 13. A gathering holds 48 bytes for each byte of the longest frame so far, and at most 1 KB more,
     however many parts it has and however it's reused. Once it's emptied, gathering and decoding the
     same parts again allocates nothing.
-14. What's heard of the padding never changes an answer.
+14. What's heard of the padding never changes an answer. A gathering's padding is whatever lies past
+    a part's bits for the size that the gathering settles on.
 15. Decoding a padded reception gives the same report or refusal as decoding it with its padding cut
     off.
 16. Whatever a report holds, even checksums of its own, a dropout or a change to another report

@@ -151,6 +151,10 @@ nothing that was heard before it is lost.
   that's sent says which rate it is, or where a report starts and ends.
 - Asking the probe for a part, and knowing which report and part was heard, are the caller's job. A
   gathering accepts any part of the right length, even another report's.
+- A gathering's padding is whatever lies past a part's bits for the size that the gathering settles
+  on. So if it has a padded part of one report, and a longer report's part then fixes the size, some
+  of what was sent as padding counts as bits, and can change the answer. At `:three_quarters`, part
+  1 of "ic" is 18 bits padded to 24, and 21 of them count once part 0 of "ice" is added.
 - Bits aren't interleaved, so a brief dropout or a deep fade can lose a report. Ten unheard bits in
   a row lose 84% of reports at `:seven_eighths`, and sixteen lose 62% at `:one_half`.
 - Tied paths aren't tried against the checksum, since each try is another chance for a wrong report.
@@ -276,9 +280,9 @@ lemmas are in codec/proofs/ and link/proofs/.
   padding cut off.
 - `decode_gathering` then answers as `decode` does at `:one_half`, for those sums limited to -15
   through 15. It says `:wrong_length` just when the gathering is empty.
-- What's heard of the padding never changes the size, counts or answer, *if* all the parts were sent
-  for one size of report. While the size is open, a longer report's part can be accepted, and make
-  earlier padding count as bits.
+- What's heard of the padding never changes the size, counts or answer. Padding here is what lies
+  past a part's bits for the gathering's size, or while that's open, for any size that fits. It may
+  be less than was sent as padding (see Limits).
 - Gatherings at one rate that accepted the same parts, in any order, give the same answer. Decoding
   only reads a gathering, so it can't change a later answer.
 - `add`, `add_padded` and `decode_gathering` always return, and never panic, as long as memory

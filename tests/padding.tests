@@ -313,6 +313,28 @@ test "the padding never shows, and once the size is fixed it's as if it had been
   }
 }
 
+test "padding is what lies past a part's bits for the size that the gathering settles on" {
+  rate = Rate.three_quarters
+  shorter = heard(glacier.encode_part(rate, "ic", 1), 1)
+  (sent_as_padding, last) = (i8(each(15, 0, -15)), i8(each(15, 0, -15)))
+  whole = shorter + List.filled(3, sent_as_padding) + List.filled(3, last)
+  var gathering = Gathering.new(rate), cut = Gathering.new(rate), decoder = Decoder.new()
+  expect shorter.size == 18
+  gathering.add_padded(1, whole)
+  gathering.add(0, ice_part(rate, 0, 4))
+  expect gathering.size == 3 and gathering.part_count == 2 and gathering.bit_count == 104
+
+  cut.add(1, whole[..21])
+  cut.add(0, ice_part(rate, 0, 4))
+  expect seen(edit decoder, gathering) == seen(edit decoder, cut)
+
+  // The first three confidences after the part of "ic" are bits of the longer report, and count.
+  if sent_as_padding == 0 { expect decoder.decode_gathering(gathering) == "ice" }
+  if sent_as_padding == 15 {
+    expect decoder.decode_gathering(gathering) fails :bad_checksum
+  }
+}
+
 test "999 parts can wait for the size, and lose nothing of their sums" {
   rate = Rate.two_thirds
   var waiting = Gathering.new(rate), cut = Gathering.new(rate), decoder = Decoder.new()
