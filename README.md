@@ -155,6 +155,14 @@ nothing that was heard before it is lost.
   on. So if it has a padded part of one report, and a longer report's part then fixes the size, some
   of what was sent as padding counts as bits, and can change the answer. At `:three_quarters`, part
   1 of "ic" is 18 bits padded to 24, and 21 of them count once part 0 of "ice" is added.
+- A part that's cut short, or runs long, can have the right length for another size of report. The
+  lengths can't say which part is right, so the earlier one wins, and shuts out the right ones. At
+  `:three_quarters`, the padded part 0 of 64 bytes is taken for 63 if it loses its last byte. That
+  fails its checksum, and the whole part is then refused as `:wrong_length`. **To recover,** when a
+  gathering gives no report and refuses a part as `:wrong_length`, call `reset(rate)` and add that
+  part again, followed by any others that you kept or ask for again. If the refused part may be the
+  bad one, start a second gathering with it instead, offer later parts to both, and take the report
+  from whichever gives one.
 - Bits aren't interleaved, so a brief dropout or a deep fade can lose a report. Ten unheard bits in
   a row lose 84% of reports at `:seven_eighths`, and sixteen lose 62% at `:one_half`.
 - Tied paths aren't tried against the checksum, since each try is another chance for a wrong report.

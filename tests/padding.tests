@@ -335,6 +335,21 @@ test "padding is what lies past a part's bits for the size that the gathering se
   }
 }
 
+test "a part that's cut short shuts out the whole one, until the gathering is emptied" {
+  report = random.new(1).bytes(64)
+  whole = padded(heard(glacier.encode_part(:three_quarters, report, 0), 15), 15)
+  var gathering = Gathering.new(:three_quarters), decoder = Decoder.new()
+  expect whole.size == 736
+  gathering.add_padded(0, whole[..728])
+  expect gathering.size == 63
+  expect decoder.decode_gathering(gathering) fails :bad_checksum
+  expect gathering.add_padded(0, whole) fails :wrong_length
+
+  gathering.reset(:three_quarters)
+  gathering.add_padded(0, whole)
+  expect decoder.decode_gathering(gathering) == report
+}
+
 test "999 parts can wait for the size, and lose nothing of their sums" {
   rate = Rate.two_thirds
   var waiting = Gathering.new(rate), cut = Gathering.new(rate), decoder = Decoder.new()
