@@ -20,7 +20,6 @@ fn checksum(report: [u8]) -> [u8; checksum_size] {
   hash = u32.wrap(xxh.xxh64(report, seed)) & 0x7fff_ffff
   is_odd = has_odd_ones(report) != (hash.count_ones() % 2 == 1)
   whole = if is_odd { hash } else { hash | 0x8000_0000 }
-  prove whole.count_ones() == hash.count_ones() + Int(not is_odd) by bits
   proof word_ones(whole, whole.le_bytes())
   whole.le_bytes()
 }

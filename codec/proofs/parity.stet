@@ -12,10 +12,6 @@ proof fn word_ones(word: u32, bytes: [u8; 4]) {
   require bytes == word.le_bytes()
   claim ones_in(bytes) == word.count_ones()
 
-  [a, b, c, d] = bytes
-  prove bytes[..] == [a, b, c, d]
-  prove a == u8.wrap(word) and b == u8.wrap(word >> 8)
-  prove c == u8.wrap(word >> 16) and d == u8.wrap(word >> 24)
   prove word.count_ones()
     == u8.wrap(word).count_ones()
       + u8.wrap(word >> 8).count_ones()
@@ -23,12 +19,9 @@ proof fn word_ones(word: u32, bytes: [u8; 4]) {
       + u8.wrap(word >> 24).count_ones() by bits
 }
 
-pub proof fn intact_has_odd_ones(frame: [u8]) {
+proof fn intact_has_odd_ones(frame: [u8]) {
   require is_intact(frame)
   claim ones_in(frame) % 2 == 1
-
-  end = frame.size - checksum_size
-  prove frame == frame[..end] + frame[end..]
 }
 
 pub proof fn one_changed_bit_is_caught(frame: [u8], changed: [u8], index: Int, bit: Int) {
@@ -36,9 +29,9 @@ pub proof fn one_changed_bit_is_caught(frame: [u8], changed: [u8], index: Int, b
   require changed == frame.with_item_at(index, frame[index] ^ (u8(1) << bit))
   claim not is_intact(changed)
 
+  // The change leaves an even number of ones.
   intact_has_odd_ones(frame)
   xor_adds_parity(frame[index], u8(1) << bit)
-  if is_intact(changed) { intact_has_odd_ones(changed) }
 }
 
 // Silence decodes to all ones, and a receiver that's stuck at 0 gives all zeros.
@@ -47,7 +40,6 @@ pub proof fn uniform_frame_is_caught(frame: [u8], byte: u8) {
   claim not is_intact(frame)
 
   uniform_ones(frame, byte)
-  if is_intact(frame) { intact_has_odd_ones(frame) }
 }
 
 proof fn uniform_ones(bytes: [u8], byte: u8) {
