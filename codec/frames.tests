@@ -1,4 +1,3 @@
-import arrays
 import codec
 import random
 
@@ -39,6 +38,10 @@ test "no frame of all zeros or all ones is intact, up to a megabyte" {
 // it through. That's so of every CRC, whatever its polynomial or starting value.
 test "the change from one frame to another doesn't leave a third intact" (size: u8, draw: u32) {
   var rng = random.new(draw)
-  [a, b, c] = arrays.map([0; 3], _ => seal(rng.bytes(8 + Int(size))))
-  expect not is_intact(List.filled_by(c.size, index => a[index] ^ b[index] ^ c[index]))
+  var mixed = seal(rng.bytes(8 + Int(size)))
+  for _ in 0..2 {
+    for index, byte in seal(rng.bytes(8 + Int(size))) { mixed[index] ^= byte }
+  }
+
+  expect not is_intact(mixed)
 }
