@@ -2,10 +2,7 @@ import codec
 import random
 import sim
 import ./codec/plain
-
-fn heard(sent: Bits, strength: Confidence = 15) -> List<Confidence> {
-  plain.heard(List.filled_by(sent.size, index => sent.is_one(index)), strength)
-}
+import ./tests/helpers { Answer, answer, heard, with_noise }
 
 fn with_an_error(sent: Bits) -> List<Confidence> {
   var received = heard(sent)
@@ -23,11 +20,6 @@ fn with_paths_apart(rate: Rate, size: Size) -> List<Confidence> {
   }
 
   received
-}
-
-fn outcome(edit decoder: Decoder, rate: Rate, received: [Confidence]) -> List<u8>? {
-  report = decoder.decode(rate, received) catch _ { return none }
-  copy report
 }
 
 test confidence {
@@ -176,14 +168,16 @@ test "a report is returned just when the plain decoder's frame is intact" (rate:
   var rng = random.new(seed), decoder = Decoder.new()
   for damage in [0.0, 0.002, 0.02, 0.1] {
     size = rng.below(24)
-    var received = heard(encode(rate, rng.bytes(size)), 1)
-    for edit confidence in received {
-      confidence *= i8(if rng.chance(damage) { rng.between(-15, 0) } else { rng.between(1, 15) })
+    sent = encode(rate, rng.bytes(size))
+    received = with_noise(edit rng, sent, damage)
+    frame = plain.best_frame(plain.restore(rate, received, size + frames.checksum_size))
+    expected: Answer = if frames.is_intact(frame) {
+      :report(copy frame[..size])
+    } else {
+      :refused(:bad_checksum)
     }
 
-    frame = plain.best_frame(plain.restore(rate, received, size + frames.checksum_size))
-    expected = if frames.is_intact(frame) { copy frame[..size] } else { none }
-    expect outcome(edit decoder, rate, received) == expected
+    expect answer(edit decoder, rate, received) == expected
   }
 }
 
@@ -249,7 +243,7 @@ test "earlier reports don't change a decoder's answer" (reports: List<(Rate, u8)
       if rng.chance(0.02) { confidence = -confidence }
     }
 
-    expect outcome(edit reused, rate, received) == outcome(edit fresh, rate, received)
+    expect answer(edit reused, rate, received) == answer(edit fresh, rate, received)
   }
 }
 

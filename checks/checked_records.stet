@@ -4,7 +4,8 @@
 import crc
 import random
 import ../codec/frames
-import ../glacier { Confidence, Decoder, Rate }
+import ../glacier { Decoder, Rate }
+import ../tests/helpers { heard }
 
 type Checksum = crc32 | crc32c | the_packages_own
 
@@ -27,13 +28,8 @@ fn Layout.draw_report(self, edit rng: random.Rng) -> List<u8> {
   report
 }
 
-fn heard(rate: Rate, report: [u8]) -> List<Confidence> {
-  sent = glacier.encode(rate, report)
-  List.filled_by(sent.size, index => if sent.is_one(index) { 15 } else { -15 })
-}
-
 fn count_wrong_dropouts(rate: Rate, report: [u8]) -> Int {
-  whole = heard(rate, report)
+  whole = heard(glacier.encode(rate, report))
   var decoder = Decoder.new(), wrong = 0
   for start in 0..whole.size {
     var received = copy whole
@@ -48,8 +44,8 @@ fn count_wrong_dropouts(rate: Rate, report: [u8]) -> Int {
 }
 
 fn count_wrong_changes(rate: Rate, first: [u8], second: [u8]) -> Int {
-  var received = heard(rate, second), decoder = Decoder.new(), wrong = 0
-  for last, confidence in heard(rate, first) {
+  var received = heard(glacier.encode(rate, second)), decoder = Decoder.new(), wrong = 0
+  for last, confidence in heard(glacier.encode(rate, first)) {
     received[last] = confidence
     decoded = decoder.decode(rate, received) catch _ { continue }
     wrong += Int(decoded != first and decoded != second)

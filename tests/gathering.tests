@@ -1,59 +1,28 @@
 import random
 import sim
 import ../codec/plain
-import ../glacier { Confidence, Decoder, Gathering, PartNumber, Rate, Refusal }
+import ../glacier { Confidence, Decoder, Gathering, Rate }
 import ../ice { Channel, Site }
-
-// What a receiver hears of a part, without noise.
-fn heard(
-  rate: Rate,
-  report: [u8],
-  number: PartNumber,
-  strength: Confidence = 15,
-) -> List<Confidence> {
-  sent = glacier.encode_part(rate, report, number)
-  plain.heard(List.filled_by(sent.size, index => sent.is_one(index)), strength)
-}
-
-// Each bit is heard at a strength of its own, and this share of them is wrong or unknown.
-fn with_noise(edit rng: random.Rng, signs: [Confidence], damage: F64) -> List<Confidence> {
-  signs.map(
-    sign => sign * i8(if rng.chance(damage) { rng.between(-15, 0) } else { rng.between(1, 15) })
-  )
-}
-
-type Answer = report(List<u8>) | refused(Refusal)
-
-fn answer(edit decoder: Decoder, gathering: Gathering) -> Answer {
-  report = decoder.decode_gathering(gathering) catch refusal { return :refused(refusal) }
-  :report(copy report)
-}
-
-fn ordinary_answer(edit decoder: Decoder, rate: Rate, received: [Confidence]) -> Answer {
-  report = decoder.decode(rate, received) catch refusal { return :refused(refusal) }
-  :report(copy report)
-}
+import ./helpers { answer, gathered_answer, heard_part, with_a_dropout, with_noise }
 
 test "a report with a dropout comes through once it's topped up twice" {
   var gathering = Gathering.new(:three_quarters), decoder = Decoder.new()
-  var first = heard(:three_quarters, "ice", 0)
-  for index in 20..40 { first[index] = 0 }
-  gathering.add(0, first)
+  gathering.add(0, with_a_dropout(heard_part(:three_quarters, "ice", 0), 20, 40))
   expect decoder.decode_gathering(gathering) fails :bad_checksum
-  gathering.add(1, heard(:three_quarters, "ice", 1))
+  gathering.add(1, heard_part(:three_quarters, "ice", 1))
   expect decoder.decode_gathering(gathering) fails :bad_checksum
-  gathering.add(2, heard(:three_quarters, "ice", 2))
+  gathering.add(2, heard_part(:three_quarters, "ice", 2))
   expect decoder.decode_gathering(gathering) == "ice"
   expect gathering.size == 3 and gathering.part_count == 3 and gathering.bit_count == 124
 }
 
 test "a gathering needn't have part 0, and opposite parts cancel" {
   var gathering = Gathering.new(:one_half), decoder = Decoder.new()
-  gathering.add(2, heard(:one_half, "ice", 2, 1))
+  gathering.add(2, heard_part(:one_half, "ice", 2, 1))
   expect decoder.decode_gathering(gathering) == "ice"
-  gathering.add(5, heard(:one_half, "ice", 2, -1))
+  gathering.add(5, heard_part(:one_half, "ice", 2, -1))
   expect decoder.decode_gathering(gathering) fails :bad_checksum
-  gathering.add(1, heard(:one_half, "ice", 1, 1))
+  gathering.add(1, heard_part(:one_half, "ice", 1, 1))
   expect decoder.decode_gathering(gathering) == "ice"
 }
 
@@ -63,7 +32,7 @@ test "three parts outvote two, in every order" {
   var gathering = Gathering.new(:one_half), decoder = Decoder.new()
   for turn in 0..5 {
     report = if turn == first_sea or turn == second_sea { "sea" } else { "ice" }
-    gathering.add(0, heard(:one_half, report, 0))
+    gathering.add(0, heard_part(:one_half, report, 0))
   }
 
   expect decoder.decode_gathering(gathering) == "ice"
@@ -71,23 +40,23 @@ test "three parts outvote two, in every order" {
 
 test "a sure part outweighs three doubtful ones, but not four" {
   var gathering = Gathering.new(:one_half), decoder = Decoder.new()
-  gathering.add(0, heard(:one_half, "ice", 0))
-  for _ in 0..3 { gathering.add(0, heard(:one_half, "sea", 0, 4)) }
+  gathering.add(0, heard_part(:one_half, "ice", 0))
+  for _ in 0..3 { gathering.add(0, heard_part(:one_half, "sea", 0, 4)) }
   expect decoder.decode_gathering(gathering) == "ice"
-  gathering.add(0, heard(:one_half, "sea", 0, 4))
+  gathering.add(0, heard_part(:one_half, "sea", 0, 4))
   expect decoder.decode_gathering(gathering) == "sea"
 }
 
 test "the first part that's accepted fixes the size" {
   var gathering = Gathering.new(:three_quarters), decoder = Decoder.new()
-  twenty_bits = heard(:three_quarters, "ice", 2)
+  twenty_bits = heard_part(:three_quarters, "ice", 2)
   expect gathering.add(1, twenty_bits) fails :wrong_length
   expect gathering.size is none
   expect decoder.decode_gathering(gathering) fails :wrong_length
   gathering.add(2, twenty_bits)
   expect gathering.size == 3
 
-  shorter = heard(:three_quarters, "ic", 0)
+  shorter = heard_part(:three_quarters, "ic", 0)
   expect shorter.size == 72
   expect gathering.add(0, shorter) fails :wrong_length
   expect gathering.size == 3 and gathering.part_count == 1 and gathering.bit_count == 20
@@ -111,7 +80,7 @@ test "an empty gathering accepts just the lengths that a report gives the part" 
 
 test "a gathering holds 1,000 parts, and refuses more whatever their length" {
   var gathering = Gathering.new(:seven_eighths), decoder = Decoder.new()
-  (sea, ice) = (heard(:seven_eighths, "sea", 0), heard(:seven_eighths, "ice", 0))
+  (sea, ice) = (heard_part(:seven_eighths, "sea", 0), heard_part(:seven_eighths, "ice", 0))
   for _ in 0..499 { gathering.add(0, sea) }
   for _ in 0..501 { gathering.add(0, ice) }
   expect decoder.decode_gathering(gathering) == "ice"
@@ -123,7 +92,7 @@ test "a gathering holds 1,000 parts, and refuses more whatever their length" {
 
 test "1,000 sure parts that agree give their report" {
   var gathering = Gathering.new(:one_half), decoder = Decoder.new()
-  for _ in 0..1000 { gathering.add(0, heard(:one_half, "ice", 0)) }
+  for _ in 0..1000 { gathering.add(0, heard_part(:one_half, "ice", 0)) }
   expect decoder.decode_gathering(gathering) == "ice"
 }
 
@@ -134,20 +103,20 @@ test "after each part, a gathering answers as plain sums do at 1/2" (rate: Rate,
   var sums = List.filled(16 * (report.size + 4) + 12, 0), bit_count = 0
   for part_count in 1..=8 {
     number = rng.below(9)
-    received = with_noise(edit rng, heard(rate, report, number, 1), damage)
+    received = with_noise(edit rng, glacier.encode_part(rate, report, number), damage)
     gathering.add(number, received)
     bit_count += received.size
     for index, at in plain.part_positions(rate, number, report.size + 4) {
       sums[at] += received[index]
     }
 
-    longer = heard(rate, rng.bytes(report.size + 1), number)
+    longer = heard_part(rate, rng.bytes(report.size + 1), number)
     expect gathering.add(number, longer) fails :wrong_length
     expect gathering.add(number, received[1..]) fails :wrong_length
 
     limited: List<Confidence> = sums.map(sum => i8(sum.clamp(-15, 15)))
     expect gathering.confidences == limited
-    expect answer(edit decoder, gathering) == ordinary_answer(edit decoder, :one_half, limited)
+    expect gathered_answer(edit decoder, gathering) == answer(edit decoder, :one_half, limited)
     expect gathering.size == report.size
     expect gathering.part_count == part_count and gathering.bit_count == bit_count
   }
@@ -158,31 +127,32 @@ test "neither the order of the parts nor decoding between them matters" (rate: R
   var in_order = Gathering.new(rate), shuffled = Gathering.new(rate)
   report = rng.bytes(rng.below(24))
   for number in 0..rng.below(12) {
-    received = with_noise(edit rng, heard(rate, report, number, 1), 0.15)
+    received = with_noise(edit rng, glacier.encode_part(rate, report, number), 0.15)
     in_order.add(number, received)
     parts.push((number, received))
   }
 
   rng.shuffle(edit parts)
   for (number, received) in parts {
-    _ = answer(edit decoder, shuffled)
+    _ = gathered_answer(edit decoder, shuffled)
     shuffled.add(number, received)
   }
 
-  expect answer(edit decoder, shuffled) == answer(edit decoder, in_order)
+  expect gathered_answer(edit decoder, shuffled) == gathered_answer(edit decoder, in_order)
 }
 
 test "part 0 alone gets the ordinary answer, even in a tie" (rate: Rate, seed: u32) {
   var rng = random.new(seed), decoder = Decoder.new()
   for damage in [0.0, 0.01, 0.03, 0.1] {
-    uneven = with_noise(edit rng, heard(rate, rng.bytes(rng.below(24)), 0, 1), damage)
+    sent = glacier.encode_part(rate, rng.bytes(rng.below(24)), 0)
+    uneven = with_noise(edit rng, sent, damage)
 
     // Paths often tie when every bit is heard at the same strength.
     even: List<Confidence> = uneven.map(confidence => confidence.clamp(-1, 1))
     for received in [uneven, even] {
       var gathering = Gathering.new(rate)
       gathering.add(0, received)
-      expect answer(edit decoder, gathering) == ordinary_answer(edit decoder, rate, received)
+      expect gathered_answer(edit decoder, gathering) == answer(edit decoder, rate, received)
     }
   }
 }
@@ -196,7 +166,7 @@ test "without noise, any parts that include part 0 give the report" (
   var numbers = List.filled_by(rng.below(4), _ => rng.below(9))
   numbers.insert(rng.below(numbers.size + 1), 0)
   for number in numbers {
-    gathering.add(number, with_noise(edit rng, heard(rate, report, number, 1), 0.0))
+    gathering.add(number, with_noise(edit rng, glacier.encode_part(rate, report, number), 0.0))
   }
 
   expect decoder.decode_gathering(gathering) == report
@@ -206,14 +176,14 @@ test "an emptied gathering is like a new one, at any rate and size, even if it w
   (earlier_rate, rate) = (each(Rate.all), each(Rate.all))
   report = each("", "ice", "icefall")
   var gathering = Gathering.new(earlier_rate), fresh = Gathering.new(rate), decoder = Decoder.new()
-  sea = heard(earlier_rate, "sea", 0)
+  sea = heard_part(earlier_rate, "sea", 0)
   for _ in 0..1000 { gathering.add(0, sea) }
   gathering.reset(rate)
   expect gathering.size is none and gathering.part_count == 0 and gathering.bit_count == 0
   expect decoder.decode_gathering(gathering) fails :wrong_length
 
-  gathering.add(0, heard(rate, report, 0, 1))
-  fresh.add(0, heard(rate, report, 0, 1))
+  gathering.add(0, heard_part(rate, report, 0, 1))
+  fresh.add(0, heard_part(rate, report, 0, 1))
   expect gathering.confidences == fresh.confidences
   expect decoder.decode_gathering(gathering) == report
 }
@@ -222,10 +192,10 @@ test "one decoder serves two gatherings and ordinary receptions in turn" {
   var short = Gathering.new(:seven_eighths), long = Gathering.new(:two_thirds)
   var decoder = Decoder.new()
   for number in 0..4 {
-    short.add(number, heard(:seven_eighths, "ice", number))
-    long.add(number, heard(:two_thirds, "bergschrund", number))
+    short.add(number, heard_part(:seven_eighths, "ice", number))
+    long.add(number, heard_part(:two_thirds, "bergschrund", number))
     expect decoder.decode_gathering(long) == "bergschrund"
-    expect decoder.decode(:five_sixths, heard(:five_sixths, "serac", 0)) == "serac"
+    expect decoder.decode(:five_sixths, heard_part(:five_sixths, "serac", 0)) == "serac"
     expect decoder.decode_gathering(short) == "ice"
   }
 }
@@ -233,7 +203,7 @@ test "one decoder serves two gatherings and ordinary receptions in turn" {
 test "a gathering takes three bytes for each bit of the full code, however many parts it has" {
   rate = each(Rate.all)
   report = random.new(1).bytes(100)
-  parts = List.filled_by(3, number => heard(rate, report, number))
+  parts = List.filled_by(3, number => heard_part(rate, report, number))
   var gathering = Gathering.new(rate)
   expect sim.bytes_allocated(() => gathering.add(1, parts[1]))
     <= 3 * glacier.bit_count(:one_half, report.size)
@@ -245,8 +215,8 @@ test "a gathering takes three bytes for each bit of the full code, however many 
 test "an emptied gathering keeps its room, even after a shorter report at another rate" {
   (rate, other_rate) = (each(Rate.all), each(Rate.all))
   report = random.new(1).bytes(300)
-  parts = List.filled_by(3, number => heard(rate, report, number))
-  shorter = heard(other_rate, "ice", 0)
+  parts = List.filled_by(3, number => heard_part(rate, report, number))
+  shorter = heard_part(other_rate, "ice", 0)
   var gathering = Gathering.new(rate), decoder = Decoder.new()
   for is_again in [false, true] {
     allocated = sim.bytes_allocated(() => {
@@ -267,7 +237,7 @@ test "an emptied gathering keeps its room, even after a shorter report at anothe
 
 test "a gathering that's reused for a report one byte longer takes only that report's room" {
   rate = each(Rate.all)
-  parts = [10_000, 10_001].map(size => heard(rate, random.new(1).bytes(size), 0))
+  parts = [10_000, 10_001].map(size => heard_part(rate, random.new(1).bytes(size), 0))
   var gathering = Gathering.new(rate)
   for limit in [481_264, 0] {
     expect sim.bytes_allocated(() => {
@@ -284,13 +254,13 @@ test "a long log is topped up on a weak link, and gathered again without allocat
   log = random.new(2).bytes(500_000)
   var channel = Channel.new(Site { snr_db: 4.0, echo: 0.0, drift_m_per_bit: 0.0 }, 1)
   var gathering = Gathering.new(:seven_eighths), decoder = Decoder.new()
-  var receptions = List<List<Confidence>>(), last = answer(edit decoder, gathering)
+  var receptions = List<List<Confidence>>(), last = gathered_answer(edit decoder, gathering)
   for number in 0..=5 {
     var received = List<Confidence>()
     channel.transmit(glacier.encode_part(:seven_eighths, log, number), edit received)
     gathering.add(number, received)
     receptions.push(received)
-    last = answer(edit decoder, gathering)
+    last = gathered_answer(edit decoder, gathering)
     if number == 0 { expect last == :refused(:bad_checksum) }
     if last is :report(_) { break }
   }

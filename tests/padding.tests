@@ -1,42 +1,16 @@
 import random
 import sim
 import ../codec/plain
-import ../glacier { Bits, Confidence, Decoder, Gathering, PartNumber, Rate, Refusal }
-
-// What a receiver hears without noise.
-fn heard(sent: Bits, strength: Confidence) -> List<Confidence> {
-  plain.heard(List.filled_by(sent.size, index => sent.is_one(index)), strength)
-}
-
-fn padded(received: [Confidence], padding: Confidence) -> List<Confidence> {
-  var whole = copy received
-  while whole.size % 8 != 0 { whole.push(padding) }
-  whole
+import ../glacier { Confidence, Decoder, Gathering, PartNumber, Rate }
+import ./helpers {
+  Answer, answer, gathered_answer, heard, heard_part, padded, padded_answer, with_a_dropout,
+  with_noise,
 }
 
 fn padded_at_random(edit rng: random.Rng, received: [Confidence]) -> List<Confidence> {
   var whole = copy received
   while whole.size % 8 != 0 { whole.push(i8(rng.between(-15, 15))) }
   whole
-}
-
-// This share of the bits is wrong or unknown. Paths often tie if the top strength is 1.
-fn with_noise(edit rng: random.Rng, sent: Bits, damage: F64, top: Int) -> List<Confidence> {
-  heard(sent, 1).map(
-    sign => sign * i8(if rng.chance(damage) { rng.between(-top, 0) } else { rng.between(1, top) })
-  )
-}
-
-type Answer = report(List<u8>) | refused(Refusal)
-
-fn exact_answer(edit decoder: Decoder, rate: Rate, received: [Confidence]) -> Answer {
-  report = decoder.decode(rate, received) catch refusal { return :refused(refusal) }
-  :report(copy report)
-}
-
-fn padded_answer(edit decoder: Decoder, rate: Rate, received: [Confidence]) -> Answer {
-  report = decoder.decode_padded(rate, received) catch refusal { return :refused(refusal) }
-  :report(copy report)
 }
 
 test "a report of 64 bytes comes back whatever its padding, if it's said to be padded" {
@@ -99,7 +73,7 @@ test "a padded reception gets the answer that it would if cut, even in a tie" (
     for top in [1, 15] {
       exact = with_noise(edit rng, glacier.encode(rate, rng.bytes(rng.below(24))), damage, top)
       expect padded_answer(edit decoder, rate, padded_at_random(edit rng, exact))
-        == exact_answer(edit decoder, rate, exact)
+        == answer(edit decoder, rate, exact)
     }
   }
 }
@@ -121,20 +95,12 @@ test "a long padded log with an error comes back, and again without allocating" 
 
 // Parts
 
-fn ice_part(rate: Rate, number: PartNumber, strength: Confidence = 15) -> List<Confidence> {
-  heard(glacier.encode_part(rate, "ice", number), strength)
-}
-
-fn with_a_dropout(received: [Confidence]) -> List<Confidence> {
-  List.filled_by(received.size, index => if 20 <= index < 40 { 0 } else { received[index] })
-}
-
 test "a report with a dropout comes through once it's topped up with two padded parts" {
   rate = Rate.three_quarters
-  parts = List.filled_by(3, number => padded(ice_part(rate, number), 15))
+  parts = List.filled_by(3, number => padded(heard_part(rate, "ice", number), 15))
   var gathering = Gathering.new(rate), decoder = Decoder.new()
   expect parts.map(part => part.size) == [88, 24, 24]
-  gathering.add_padded(0, with_a_dropout(parts[0]))
+  gathering.add_padded(0, with_a_dropout(parts[0], 20, 40))
   expect decoder.decode_gathering(gathering) fails :bad_checksum
   gathering.add_padded(1, parts[1])
   expect decoder.decode_gathering(gathering) fails :bad_checksum
@@ -145,18 +111,18 @@ test "a report with a dropout comes through once it's topped up with two padded 
 }
 
 test "one gathering takes both padded and exact parts" {
-  last = ice_part(:one_half, 2, 1)
+  last = heard_part(:one_half, "ice", 2, 1)
   var gathering = Gathering.new(:one_half), decoder = Decoder.new()
   expect last.size == 62 and padded(last, 15).size == 64
   gathering.add_padded(2, padded(last, 15))
   expect decoder.decode_gathering(gathering) == "ice"
-  gathering.add(0, ice_part(:one_half, 0, 1))
+  gathering.add(0, heard_part(:one_half, "ice", 0, 1))
   expect decoder.decode_gathering(gathering) == "ice"
   expect gathering.size == 3 and gathering.part_count == 2 and gathering.bit_count == 186
 }
 
 test "both kinds of part count toward the 1,000" {
-  exact = ice_part(:seven_eighths, 0)
+  exact = heard_part(:seven_eighths, "ice", 0)
   whole = padded(exact, 15)
   var gathering = Gathering.new(:seven_eighths), decoder = Decoder.new()
   expect exact.size == 71 and whole.size == 72
@@ -172,18 +138,18 @@ test "a padded part that fits three sizes waits for one that says which" {
   rate = Rate.three_quarters
   padding = i8(each(15, -15, 0))
   var gathering = Gathering.new(rate), decoder = Decoder.new()
-  gathering.add_padded(1, padded(ice_part(rate, 1), padding))
-  gathering.add_padded(2, padded(ice_part(rate, 2), padding))
+  gathering.add_padded(1, padded(heard_part(rate, "ice", 1), padding))
+  gathering.add_padded(2, padded(heard_part(rate, "ice", 2), padding))
 
   // Two bytes would have 18 bits in each.
   expect gathering.size is none and gathering.part_count == 2 and gathering.bit_count == 36
   expect decoder.decode_gathering(gathering) fails :bad_checksum
   for other in ["i", "icing"] {
-    expect gathering.add(0, heard(glacier.encode(rate, other), 15)) fails :wrong_length
+    expect gathering.add(0, heard(glacier.encode(rate, other))) fails :wrong_length
   }
 
   // This part isn't enough without both of the others.
-  gathering.add_padded(0, padded(with_a_dropout(ice_part(rate, 0)), padding))
+  gathering.add_padded(0, padded(with_a_dropout(heard_part(rate, "ice", 0), 20, 40), padding))
   expect decoder.decode_gathering(gathering) == "ice"
   expect gathering.size == 3 and gathering.part_count == 3 and gathering.bit_count == 124
 }
@@ -215,16 +181,12 @@ data Seen {
 }
 
 fn seen(edit decoder: Decoder, gathering: Gathering) -> Seen {
-  answer = Answer.report(copy decoder.decode_gathering(gathering)) catch refusal {
-    Answer.refused(refusal)
-  }
-
   Seen {
     size: gathering.size,
     part_count: gathering.part_count,
     bit_count: gathering.bit_count,
     confidences: gathering.confidences,
-    answer,
+    answer: gathered_answer(edit decoder, gathering),
   }
 }
 
@@ -251,7 +213,7 @@ fn plainly_seen(edit decoder: Decoder, rate: Rate, parts: [Heard], sizes: [Size]
     bit_count,
     confidences,
     answer: if is_fixed {
-      exact_answer(edit decoder, :one_half, confidences)
+      answer(edit decoder, :one_half, confidences)
     } else {
       :refused(:bad_checksum)
     },
@@ -271,7 +233,7 @@ test "parts of nearby sizes are gathered as a plain model says, in any order" (
       number = 3 * rng.below(2) + if rng.chance(0.2) { 0 } else { rng.between(1, 2) }
       nearby = rng.bytes(max(report.size + rng.between(-3, 3), 0))
       source = if rng.chance(0.3) { nearby } else { report }
-      exact = with_noise(edit rng, glacier.encode_part(rate, source, number), 0.05, 15)
+      exact = with_noise(edit rng, glacier.encode_part(rate, source, number), 0.05)
       is_padded = rng.chance(0.85)
       received = if is_padded { padded_at_random(edit rng, exact) } else { exact }
       part = Heard { number, received, is_padded }
@@ -302,7 +264,7 @@ test "the padding never shows, and once the size is fixed it's as if it had been
     report = rng.bytes(size)
     var high = Gathering.new(rate), low = Gathering.new(rate), cut = Gathering.new(rate)
     for number in numbers {
-      exact = heard(glacier.encode_part(rate, report, number), 1)
+      exact = heard_part(rate, report, number, 1)
       high.add_padded(number, padded(exact, 15))
       low.add_padded(number, padded(exact, -15))
       cut.add(number, exact)
@@ -315,17 +277,17 @@ test "the padding never shows, and once the size is fixed it's as if it had been
 
 test "padding is what lies past a part's bits for the size that the gathering settles on" {
   rate = Rate.three_quarters
-  shorter = heard(glacier.encode_part(rate, "ic", 1), 1)
+  shorter = heard_part(rate, "ic", 1, 1)
   (sent_as_padding, last) = (i8(each(15, 0, -15)), i8(each(15, 0, -15)))
   whole = shorter + List.filled(3, sent_as_padding) + List.filled(3, last)
   var gathering = Gathering.new(rate), cut = Gathering.new(rate), decoder = Decoder.new()
   expect shorter.size == 18
   gathering.add_padded(1, whole)
-  gathering.add(0, ice_part(rate, 0, 4))
+  gathering.add(0, heard_part(rate, "ice", 0, 4))
   expect gathering.size == 3 and gathering.part_count == 2 and gathering.bit_count == 104
 
   cut.add(1, whole[..21])
-  cut.add(0, ice_part(rate, 0, 4))
+  cut.add(0, heard_part(rate, "ice", 0, 4))
   expect seen(edit decoder, gathering) == seen(edit decoder, cut)
 
   // The first three confidences after the part of "ic" are bits of the longer report, and count.
@@ -337,7 +299,7 @@ test "padding is what lies past a part's bits for the size that the gathering se
 
 test "a part that's cut short shuts out the whole one, until the gathering is emptied" {
   report = random.new(1).bytes(64)
-  whole = padded(heard(glacier.encode_part(:three_quarters, report, 0), 15), 15)
+  whole = padded(heard_part(:three_quarters, report, 0), 15)
   var gathering = Gathering.new(:three_quarters), decoder = Decoder.new()
   expect whole.size == 736
   gathering.add_padded(0, whole[..728])
@@ -354,7 +316,7 @@ test "999 parts can wait for the size, and lose nothing of their sums" {
   rate = Rate.two_thirds
   var waiting = Gathering.new(rate), cut = Gathering.new(rate), decoder = Decoder.new()
   for strength in [15, -15] {
-    exact = ice_part(rate, 2, i8(strength))
+    exact = heard_part(rate, "ice", 2, i8(strength))
     for _ in 0..if strength > 0 { 500 } else { 499 } {
       waiting.add_padded(2, padded(exact, 15))
       cut.add(2, exact)
@@ -362,8 +324,8 @@ test "999 parts can wait for the size, and lose nothing of their sums" {
   }
 
   expect waiting.size is none
-  waiting.add(0, ice_part(rate, 0))
-  cut.add(0, ice_part(rate, 0))
+  waiting.add(0, heard_part(rate, "ice", 0))
+  cut.add(0, heard_part(rate, "ice", 0))
   expect seen(edit decoder, waiting) == seen(edit decoder, cut)
 }
 
@@ -373,7 +335,7 @@ test "an emptied gathering takes the same parts in any order without allocating"
   for size in 100..108 {
     report = random.new(1).bytes(size)
     parts = List.filled_by(3, number => {
-      exact = heard(glacier.encode_part(rate, report, number), 15)
+      exact = heard_part(rate, report, number)
       is_padded = number != 0 or is_first_padded
       Heard { number, received: if is_padded { padded(exact, 15) } else { exact }, is_padded }
     })
@@ -398,7 +360,7 @@ test "an emptied gathering takes the same parts in any order without allocating"
 
 test "a gathering whose size is open doesn't grow with its parts" {
   report = random.new(1).bytes(100)
-  whole = padded(heard(glacier.encode_part(:two_thirds, report, 1), 15), 15)
+  whole = padded(heard_part(:two_thirds, report, 1), 15)
   var gathering = Gathering.new(:two_thirds)
   expect sim.bytes_allocated(() => {
     for _ in 0..1000 { gathering.add_padded(1, whole) }
@@ -419,7 +381,7 @@ test "however it's reused, a gathering holds 48 bytes for each byte of the longe
     held += sim.bytes_allocated(() => gathering.reset(rate))
     for _ in 0..rng.between(1, 3) {
       (number, is_padded) = (rng.below(6), rng.chance(0.7))
-      exact = heard(glacier.encode_part(rate, report, number), 15)
+      exact = heard_part(rate, report, number)
       part = Heard {
         number,
         received: if is_padded { padded(exact, 15) } else { exact },

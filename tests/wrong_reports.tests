@@ -2,16 +2,8 @@
 
 import codec
 import crc
-import ../codec/plain
-import ../glacier { Bits, Confidence, Decoder, Gathering, Rate }
-
-fn heard(sent: Bits) -> List<Confidence> {
-  plain.heard(List.filled_by(sent.size, index => sent.is_one(index)))
-}
-
-fn with_a_dropout(received: [Confidence], start: Int, end: Int) -> List<Confidence> {
-  List.filled_by(received.size, index => if start <= index < end { 0 } else { received[index] })
-}
+import ../glacier { Decoder, Gathering, Rate }
+import ./helpers { heard, heard_part, padded, with_a_dropout }
 
 fn with_crc(record: [u8]) -> List<u8> { concat([record, crc.crc32(0, record).le_bytes()]) }
 
@@ -25,21 +17,20 @@ test "a reading that drops out with its CRC is refused, until it's topped up" {
   (rate, bit_count, start, end) =
     each((Rate.one_half, 460, 128, 268), (Rate.seven_eighths, 263, 74, 154))
   received = with_a_dropout(heard(glacier.encode(rate, readings)), start, end)
-  padded = received + List<Confidence>.filled(bit_count.round_up(8) - bit_count, 15)
   var decoder = Decoder.new(), gathering = Gathering.new(rate)
   expect received.size == bit_count
   expect decoder.decode(rate, received) fails :bad_checksum
-  expect decoder.decode_padded(rate, padded) fails :bad_checksum
+  expect decoder.decode_padded(rate, padded(received, 15)) fails :bad_checksum
 
   gathering.add(0, received)
   expect decoder.decode_gathering(gathering) fails :bad_checksum
-  gathering.add(3, heard(glacier.encode_part(rate, readings, 3)))
+  gathering.add(3, heard_part(rate, readings, 3))
   expect decoder.decode_gathering(gathering) == readings
 }
 
 test "a gathering of one report's start and another's end is refused" {
-  first = heard(glacier.encode_part(:one_half, report_a, 0))
-  second = heard(glacier.encode_part(:one_half, report_b, 3))
+  first = heard_part(:one_half, report_a, 0)
+  second = heard_part(:one_half, report_b, 3)
   var decoder = Decoder.new(), gathering = Gathering.new(:one_half)
   expect report_a.size == 31 and report_b.size == 31 and first.size == 572
   gathering.add(0, with_a_dropout(first, 343, 572))
