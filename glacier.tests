@@ -2,7 +2,7 @@ import codec
 import random
 import sim
 import ./codec/plain
-import ./tests/helpers { Answer, answer, heard, with_noise }
+import ./test/helpers { Answer, answer, heard, with_noise }
 
 fn with_an_error(sent: Bits) -> List<Confidence> {
   var received = heard(sent)

@@ -3,5 +3,5 @@
 # project's top after a change to link/ziggurat.stet, or to Stet's version.
 set -e
 mkdir -p tmp
-stet build checks/every_draw.stet --quiet -o tmp/every_draw
+stet build test_programs/every_draw.stet --quiet -o tmp/every_draw
 tmp/every_draw

@@ -3,5 +3,5 @@
 # project's top after a change to the checksum.
 set -e
 mkdir -p tmp
-stet build checks/stuck_receiver.stet --quiet -o tmp/stuck_receiver_slow
+stet build test_programs/stuck_receiver.stet --quiet -o tmp/stuck_receiver_slow
 tmp/stuck_receiver_slow 3000000000

@@ -2,5 +2,5 @@
 # Checks that the chosen rate gets long reports through, which takes an optimized build.
 set -e
 mkdir -p tmp
-stet build checks/long_logs.stet --quiet -o tmp/long_logs
+stet build test_programs/long_logs.stet --quiet -o tmp/long_logs
 tmp/long_logs

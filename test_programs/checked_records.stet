@@ -5,7 +5,7 @@ import crc
 import random
 import ../codec/frames
 import ../glacier { Decoder, Rate }
-import ../tests/helpers { heard }
+import ../test/helpers { heard }
 
 type Checksum = crc32 | crc32c | the_packages_own
 

@@ -2,7 +2,7 @@
 
 import random
 import ../glacier { Decoder }
-import ../tests/helpers { heard }
+import ../test/helpers { heard }
 
 fn main() {
   report = random.new(1).bytes(400_000_000)
