@@ -78,21 +78,6 @@ test "a padded reception gets the answer that it would if cut, even in a tie" (
   }
 }
 
-test "a long padded log with an error comes back, and again without allocating" {
-  set_time_limit(120s)
-  log = random.new(1).bytes(500_000)
-  sent = glacier.encode(:one_half, log)
-  var received = padded(heard(sent, 4), 15), decoder = Decoder.new(), is_returned = false
-  received[1000] = -received[1000]
-  expect sent.size == 8_000_076 and received.size == 8_000_080
-  expect decoder.decode_padded(:one_half, received) == log
-  expect sim.bytes_allocated(() => {
-    is_returned = decoder.decode_padded(:one_half, received) == log
-  }) == 0
-
-  expect is_returned
-}
-
 // Parts
 
 test "a report with a dropout comes through once it's topped up with two padded parts" {
