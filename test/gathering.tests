@@ -1,8 +1,8 @@
+// What a gathering makes of exact parts. padding.tests has the padded ones.
+
 import random
-import sim
 import ../codec/plain
 import ../glacier { Confidence, Decoder, Gathering, Rate }
-import ../ice { Channel, Site }
 import ./helpers { answer, gathered_answer, heard_part, with_a_dropout, with_noise }
 
 test "a report with a dropout comes through once it's topped up twice" {
@@ -198,83 +198,4 @@ test "one decoder serves two gatherings and ordinary receptions in turn" {
     expect decoder.decode(:five_sixths, heard_part(:five_sixths, "serac", 0)) == "serac"
     expect decoder.decode_gathering(short) == "ice"
   }
-}
-
-test "a gathering takes three bytes for each bit of the full code, however many parts it has" {
-  rate = each(Rate.all)
-  report = random.new(1).bytes(100)
-  parts = List.filled_by(3, number => heard_part(rate, report, number))
-  var gathering = Gathering.new(rate)
-  expect sim.bytes_allocated(() => gathering.add(1, parts[1]))
-    <= 3 * glacier.bit_count(:one_half, report.size)
-  expect sim.bytes_allocated(() => {
-    for number in 2..=1000 { gathering.add(number, parts[number % 3]) }
-  }) == 0
-}
-
-test "an emptied gathering keeps its room, even after a shorter report at another rate" {
-  (rate, other_rate) = (each(Rate.all), each(Rate.all))
-  report = random.new(1).bytes(300)
-  parts = List.filled_by(3, number => heard_part(rate, report, number))
-  shorter = heard_part(other_rate, "ice", 0)
-  var gathering = Gathering.new(rate), decoder = Decoder.new()
-  for is_again in [false, true] {
-    allocated = sim.bytes_allocated(() => {
-      gathering.reset(rate)
-      for number, received in reverse parts {
-        gathering.add(number, received)
-        _ = decoder.decode_gathering(gathering) catch _ {}
-      }
-
-      gathering.reset(other_rate)
-      gathering.add(0, shorter)
-      _ = decoder.decode_gathering(gathering)
-    })
-
-    expect (allocated == 0) == is_again
-  }
-}
-
-test "a gathering that's reused for a report one byte longer takes only that report's room" {
-  rate = each(Rate.all)
-  parts = [10_000, 10_001].map(size => heard_part(rate, random.new(1).bytes(size), 0))
-  var gathering = Gathering.new(rate)
-  for limit in [481_264, 0] {
-    expect sim.bytes_allocated(() => {
-      for received in parts {
-        gathering.reset(rate)
-        gathering.add(0, received)
-      }
-    }) <= limit
-  }
-}
-
-test "a long log is topped up on a weak link, and gathered again without allocating" {
-  set_time_limit(120s)
-  log = random.new(2).bytes(500_000)
-  var channel = Channel.new(Site { snr_db: 4.0, echo: 0.0, drift_m_per_bit: 0.0 }, 1)
-  var gathering = Gathering.new(:seven_eighths), decoder = Decoder.new()
-  var receptions = List<List<Confidence>>(), last = gathered_answer(edit decoder, gathering)
-  for number in 0..=5 {
-    var received = List<Confidence>()
-    channel.transmit(glacier.encode_part(:seven_eighths, log, number), edit received)
-    gathering.add(number, received)
-    receptions.push(received)
-    last = gathered_answer(edit decoder, gathering)
-    if number == 0 { expect last == :refused(:bad_checksum) }
-    if last is :report(_) { break }
-  }
-
-  expect last == :report(log)
-
-  var is_returned = false
-  expect sim.bytes_allocated(() => {
-    gathering.reset(:seven_eighths)
-    for number, received in receptions {
-      gathering.add(number, received)
-      is_returned = (decoder.decode_gathering(gathering) == log) catch _ { false }
-    }
-  }) == 0
-
-  expect is_returned
 }

@@ -44,6 +44,24 @@ pub fn padded(received: [Confidence], padding: Confidence) -> List<Confidence> {
   whole
 }
 
+// A part as it's handed to a gathering.
+pub data Heard { number: PartNumber, received: List<Confidence>, is_padded: Bool }
+
+// Returns false if the part is refused.
+pub fn offer(edit gathering: Gathering, part: Heard) -> Bool {
+  {
+    if part.is_padded {
+      gathering.add_padded(part.number, part.received)
+    } else {
+      gathering.add(part.number, part.received)
+    }
+
+    true
+  } catch _ {
+    false
+  }
+}
+
 // A report or a refusal, as a value that can be compared with another.
 pub type Answer = report(List<u8>) | refused(Refusal)
 

@@ -1,10 +1,11 @@
+// Receptions and parts that are padded to whole bytes.
+
 import random
-import sim
 import ../codec/plain
-import ../glacier { Confidence, Decoder, Gathering, PartNumber, Rate }
+import ../glacier { Confidence, Decoder, Gathering, Rate }
 import ./helpers {
-  Answer, answer, gathered_answer, heard, heard_part, padded, padded_answer, with_a_dropout,
-  with_noise,
+  Answer, Heard, answer, gathered_answer, heard, heard_part, offer, padded, padded_answer,
+  with_a_dropout, with_noise,
 }
 
 fn padded_at_random(edit rng: random.Rng, received: [Confidence]) -> List<Confidence> {
@@ -137,23 +138,6 @@ test "a padded part that fits three sizes waits for one that says which" {
   gathering.add_padded(0, padded(with_a_dropout(heard_part(rate, "ice", 0), 20, 40), padding))
   expect decoder.decode_gathering(gathering) == "ice"
   expect gathering.size == 3 and gathering.part_count == 3 and gathering.bit_count == 124
-}
-
-data Heard { number: PartNumber, received: List<Confidence>, is_padded: Bool }
-
-// Returns false if the part is refused.
-fn offer(edit gathering: Gathering, part: Heard) -> Bool {
-  {
-    if part.is_padded {
-      gathering.add_padded(part.number, part.received)
-    } else {
-      gathering.add(part.number, part.received)
-    }
-
-    true
-  } catch _ {
-    false
-  }
 }
 
 // All that a caller can learn of a gathering.
@@ -312,71 +296,4 @@ test "999 parts can wait for the size, and lose nothing of their sums" {
   waiting.add(0, heard_part(rate, "ice", 0))
   cut.add(0, heard_part(rate, "ice", 0))
   expect seen(edit decoder, waiting) == seen(edit decoder, cut)
-}
-
-test "an emptied gathering takes the same parts in any order without allocating" {
-  rate = each(Rate.all)
-  is_first_padded = each(false, true)
-  for size in 100..108 {
-    report = random.new(1).bytes(size)
-    parts = List.filled_by(3, number => {
-      exact = heard_part(rate, report, number)
-      is_padded = number != 0 or is_first_padded
-      Heard { number, received: if is_padded { padded(exact, 15) } else { exact }, is_padded }
-    })
-
-    var gathering = Gathering.new(rate), decoder = Decoder.new()
-    expect sim.bytes_allocated(() => {
-      for part in parts { _ = offer(edit gathering, part) }
-    }) <= 3 * glacier.bit_count(:one_half, size)
-
-    _ = decoder.decode_gathering(gathering)
-    expect sim.bytes_allocated(() => {
-      gathering.reset(rate)
-      for part in reverse parts {
-        _ = offer(edit gathering, part)
-        _ = decoder.decode_gathering(gathering) catch _ {}
-      }
-    }) == 0
-
-    expect decoder.decode_gathering(gathering) == report
-  }
-}
-
-test "a gathering whose size is open doesn't grow with its parts" {
-  report = random.new(1).bytes(100)
-  whole = padded(heard_part(:two_thirds, report, 1), 15)
-  var gathering = Gathering.new(:two_thirds)
-  expect sim.bytes_allocated(() => {
-    for _ in 0..1000 { gathering.add_padded(1, whole) }
-  }) <= 3 * glacier.bit_count(:one_half, report.size)
-
-  expect gathering.size is none
-}
-
-// Nothing is freed, so all that's been asked for is what's held.
-test "however it's reused, a gathering holds 48 bytes for each byte of the longest frame" (
-  reports: List<(Rate, u8)>,
-  seed: u32,
-) {
-  var rng = random.new(seed), gathering = Gathering.new(:one_half), held = 0, longest = 0
-  for (rate, size) in reports {
-    report = rng.bytes(size)
-    longest = max(longest, report.size + 4)
-    held += sim.bytes_allocated(() => gathering.reset(rate))
-    for _ in 0..rng.between(1, 3) {
-      (number, is_padded) = (rng.below(6), rng.chance(0.7))
-      exact = heard_part(rate, report, number)
-      part = Heard {
-        number,
-        received: if is_padded { padded(exact, 15) } else { exact },
-        is_padded,
-      }
-
-      held += sim.bytes_allocated(() => { expect offer(edit gathering, part) })
-
-      // The gathering's own fields take under half of the 1 KB that's allowed.
-      expect held <= 48 * longest + 512
-    }
-  }
 }
