@@ -7,7 +7,7 @@ test "a group is whole patterns, and fills its sent bytes" {
 
 fn scramble(word: u64) -> u64 { word ^ word.rotate_left(13) ^ (word >> 7) }
 
-test "a table gives what its function does" (word: u64) {
+test "a lookup table gives what its linear function does" (word: u64) {
   var images = [u64(0); 64]
   for place in 0..64 { images[place] = scramble(u64(1) << place) }
   expect tabulate(images).look_up(word) == scramble(word)

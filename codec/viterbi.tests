@@ -38,7 +38,7 @@ test "a clean frame comes back at no cost" (rate: Rate, frame: List<u8>) {
   expect decoded(plain.heard(plain.encode(rate, frame)), rate) == (frame, 0)
 }
 
-test "the path scores as well as the plain decoder's" (
+test "the chosen path scores as well as the plain decoder's" (
   opening: [Confidence; 12],
   bytes: List<[Confidence; 16]>,
 ) {

@@ -106,7 +106,7 @@ test "a chord is right to a part in 10^7, along it and past its end" (seed: u32)
   expect chords > 0
 }
 
-test "the bounds hold past the limits of the quick ways too" (seed: u32) {
+test "an amplitude's estimate and chord are right past the limits of the quick ways" (seed: u32) {
   var rng = random.new(seed)
   for _ in 0..300 {
     site = outlandish_site(edit rng)
@@ -133,7 +133,7 @@ fn any_magnitude(edit rng: random.Rng) -> F64 {
   power_of_ten(edit rng, low, high)
 }
 
-test "the bounds hold wherever in the range of floats a site's numbers are" (seed: u32) {
+test "an amplitude's estimate and chord are right over the whole range of floats" (seed: u32) {
   var rng = random.new(seed)
   for _ in 0..2000 {
     site = Site {

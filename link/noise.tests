@@ -23,7 +23,7 @@ fn expect_plain_noise(seed: Int, batches: Size) -> Int {
   split_samples
 }
 
-test "every estimate is close to what the plain generator gives" (seed: Int) {
+test "every estimate of the noise is close to what the plain generator gives" (seed: Int) {
   _ = expect_plain_noise(seed, 3)
 }
 

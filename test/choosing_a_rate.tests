@@ -35,7 +35,7 @@ test rate_for {
   3.0, 0            => :two_thirds
 }
 
-test "a ratio that isn't finite gets the same rate at any size" {
+test "a signal-to-noise ratio that isn't finite gets the same rate at any size" {
   size = each(0, 500_000, Size.largest())
   expect rate_for(F64.nan(), size) == :one_half
   expect rate_for(-F64.infinity(), size) == :one_half
@@ -80,7 +80,7 @@ test "one more byte never lowers the margin, at any size up to a megabyte" {
 }
 
 // At the largest sizes, a byte adds less than the logarithm's rounding error.
-test "nor does it at larger sizes" (seed: u32) {
+test "one more byte never lowers the margin, at random sizes past a megabyte" (seed: u32) {
   var rng = random.new(seed)
   for power in 20..56 {
     expect margin_rises_to(2 << power)

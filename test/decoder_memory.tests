@@ -27,7 +27,7 @@ fn with_paths_apart(rate: Rate, size: Size) -> List<Confidence> {
   received
 }
 
-test "the buffers stay at the size of the longest report" {
+test "a decoder's buffers stay at the size of the longest report" {
   var decoder = Decoder.new()
   for size in [10, 96, 0, 96, 50] {
     _ = decoder.decode(:two_thirds, with_an_error(encode(:two_thirds, List.filled(size, u8(7)))))
@@ -58,7 +58,7 @@ test "a decoder only allocates for a report that's longer than any before" {
   expect sim.bytes_allocated(() => { _ = decoder.decode(:seven_eighths, damaged) }) == 0
 }
 
-test "nor does it allocate for a report whose paths don't meet" {
+test "after a report of the same size, a decoder doesn't allocate for one whose paths don't meet" {
   rate = each(Rate.all)
   var decoder = Decoder.new()
   size = 1500
@@ -135,7 +135,7 @@ test "a decoder never allocates for a reception that it has decoded before" (see
 }
 
 // The report of 600,000 bytes above covers :one_error.
-test "nor for one that it has decoded before and is longer than the room that it reserves" {
+test "a decoder doesn't allocate again for a reception that's longer than the room it reserves" {
   set_time_limit(120s)
   hearing = each(Hearing.perfect, :paths_apart, :silence, :cut_short)
   var decoder = Decoder.new()

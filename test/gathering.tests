@@ -47,7 +47,7 @@ test "a sure part outweighs three doubtful ones, but not four" {
   expect decoder.decode_gathering(gathering) == "sea"
 }
 
-test "the first part that's accepted fixes the size" {
+test "an exact part fixes a gathering's size if it's accepted, and not if it's refused" {
   var gathering = Gathering.new(:three_quarters), decoder = Decoder.new()
   twenty_bits = heard_part(:three_quarters, "ice", 2)
   expect gathering.add(1, twenty_bits) fails :wrong_length
@@ -141,7 +141,7 @@ test "neither the order of the parts nor decoding between them matters" (rate: R
   expect gathered_answer(edit decoder, shuffled) == gathered_answer(edit decoder, in_order)
 }
 
-test "part 0 alone gets the ordinary answer, even in a tie" (rate: Rate, seed: u32) {
+test "part 0 alone gets the answer that `decode` gives, even in a tie" (rate: Rate, seed: u32) {
   var rng = random.new(seed), decoder = Decoder.new()
   for damage in [0.0, 0.01, 0.03, 0.1] {
     sent = glacier.encode_part(rate, rng.bytes(rng.below(24)), 0)

@@ -107,7 +107,7 @@ test "one gathering takes both padded and exact parts" {
   expect gathering.size == 3 and gathering.part_count == 2 and gathering.bit_count == 186
 }
 
-test "both kinds of part count toward the 1,000" {
+test "both padded and exact parts count toward a gathering's 1,000" {
   exact = heard_part(:seven_eighths, "ice", 0)
   whole = padded(exact, 15)
   var gathering = Gathering.new(:seven_eighths), decoder = Decoder.new()
