@@ -56,6 +56,19 @@ test "a seed repeats its noise" (seed: Int) {
   expect first_heard == second_heard
 }
 
+test "transmitting no bits empties the list, and neither moves the probe nor uses up noise" {
+  site = Site { snr_db: -3.0 }
+  var first = Channel.new(site, 7), second = Channel.new(site, 7)
+  var first_heard: List<Confidence> = [1, 2, 3], second_heard = List<Confidence>()
+  first.transmit(zeros(0), edit first_heard)
+  expect first_heard.is_empty() and first.drifted_m == 0.0
+
+  sent = glacier.encode(:one_half, "ice")
+  first.transmit(sent, edit first_heard)
+  second.transmit(sent, edit second_heard)
+  expect first_heard.size == 124 and first_heard == second_heard
+}
+
 test "as the link fails, reports are refused and never come back wrong" (rate: Rate, seed: u32) {
   var channel = Channel.new(Site { snr_db: 15.0 }, seed), rng = random.new(seed + i128(1))
   var decoder = Decoder.new(), received = List<Confidence>(), arrivals = List<Bool>()

@@ -4,15 +4,21 @@ import random
 import ../codec/encoder
 import ../codec/frames
 import ../codec/plain
-import ../glacier { Confidence, Decoder, Rate, bit_count, confidence, encode }
+import ../glacier { Confidence, Decoder, Rate, Refusal, bit_count, confidence, encode }
 import ./helpers { Answer, answer, heard, with_noise }
 
 test confidence {
   0.0             => 0
   0.2             => 0
+  0.24            => 0
+  0.25            => 1
+  -0.25           => -1
   0.3             => 1
   -0.3            => -1
   3.0             => 6
+  7.24            => 14
+  7.25            => 15
+  -7.25           => -15
   -7.5            => -15
   1e300           => 15
   -F64.infinity() => -15
@@ -136,6 +142,11 @@ test "a length that no report has is refused" {
       expect decoder.decode(rate, List<Confidence>.filled(length, -15)) fails :wrong_length
     }
   }
+}
+
+test "a decoder's refusals say what went wrong" {
+  expect "{Refusal.wrong_length}" == "no report takes that many bits at that rate"
+  expect "{Refusal.bad_checksum}" == "the report failed its checksum"
 }
 
 test "earlier reports don't change a decoder's answer" (reports: List<(Rate, u8)>, seed: u32) {

@@ -1,7 +1,32 @@
 // The bits that are sent for a report and its parts, and how many there are.
 
 import codec
-import ../glacier { PartNumber, Rate, encode, encode_part, part_bit_count }
+import ../glacier { PartNumber, Rate, encode, encode_part, part_bit_count, report_size }
+
+fn sent_in_hex(rate: Rate, report: Str) -> (Int, Text) {
+  sent = encode(rate, report)
+  (sent.size, codec.hex(sent.bytes))
+}
+
+test sent_in_hex {
+  :one_half, ""         => (76, "38a2d0d80eacd99bfdb0")
+  :seven_eighths, ""    => (44, "24b285a8af50")
+  :one_half, "ice"      => (124, "35da554bb8be6154e85b2ae123c4e1b0")
+  :seven_eighths, "ice" => (71, "3fbaadec7535929ace")
+}
+
+test report_size {
+  :one_half, 76       => 0
+  :one_half, 92       => 1
+  :one_half, 0        => none
+  :one_half, 12       => none
+  :one_half, 60       => none
+  :one_half, 75       => none
+  :one_half, 77       => none
+  :seven_eighths, 629 => 64
+  :seven_eighths, 628 => none
+  :seven_eighths, 630 => none
+}
 
 fn part_bit_counts(rate: Rate, size: Size) -> List<Int> {
   List.filled_by(3, number => part_bit_count(rate, size, number))

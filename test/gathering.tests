@@ -2,7 +2,7 @@
 
 import random
 import ../codec/plain
-import ../glacier { Confidence, Decoder, Gathering, Rate }
+import ../glacier { Confidence, Decoder, Gathering, PartRefusal, Rate }
 import ./helpers { answer, gathered_answer, heard_part, with_a_dropout, with_noise }
 
 test "a report with a dropout comes through once it's topped up twice" {
@@ -62,6 +62,19 @@ test "an exact part fixes a gathering's size if it's accepted, and not if it's r
   expect gathering.size == 3 and gathering.part_count == 1 and gathering.bit_count == 20
 }
 
+test "a silent part fixes a gathering's size, and counts like any other" {
+  rate = Rate.three_quarters
+  var gathering = Gathering.new(rate), decoder = Decoder.new()
+  gathering.add(1, List.filled(21, 0))
+  expect gathering.size == 3 and gathering.part_count == 1 and gathering.bit_count == 21
+  expect decoder.decode_gathering(gathering) fails :bad_checksum
+
+  expect gathering.add(0, heard_part(rate, "ic", 0)) fails :wrong_length
+  gathering.add(0, heard_part(rate, "ice", 0, 1))
+  expect decoder.decode_gathering(gathering) == "ice"
+  expect gathering.part_count == 2 and gathering.bit_count == 104
+}
+
 test "an empty gathering accepts just the lengths that a report gives the part" {
   (rate, number) = (each(Rate.all), each(0..3))
   lengths = List.filled_by(200, size => glacier.part_bit_count(rate, size, number))
@@ -88,6 +101,11 @@ test "a gathering holds 1,000 parts, and refuses more whatever their length" {
   expect gathering.add(0, sea[1..]) fails :too_many_parts
   expect decoder.decode_gathering(gathering) == "ice"
   expect gathering.part_count == 1000 and gathering.bit_count == 71_000
+}
+
+test "a gathering's refusals say what went wrong" {
+  expect "{PartRefusal.wrong_length}" == "the part is the wrong length"
+  expect "{PartRefusal.too_many_parts}" == "the gathering already has 1,000 parts"
 }
 
 test "1,000 sure parts that agree give their report" {
@@ -186,6 +204,15 @@ test "an emptied gathering is like a new one, at any rate and size, even if it w
   fresh.add(0, heard_part(rate, report, 0, 1))
   expect gathering.confidences == fresh.confidences
   expect decoder.decode_gathering(gathering) == report
+}
+
+test "a part that's added to a copy of a gathering leaves the first as it was" {
+  var first = Gathering.new(:one_half), decoder = Decoder.new()
+  first.add(0, heard_part(:one_half, "ice", 0, 1))
+  var second = copy first
+  second.add(0, heard_part(:one_half, "sea", 0))
+  expect second.part_count == 2 and decoder.decode_gathering(second) == "sea"
+  expect first.part_count == 1 and decoder.decode_gathering(first) == "ice"
 }
 
 test "one decoder serves two gatherings and ordinary receptions in turn" {

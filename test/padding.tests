@@ -140,6 +140,18 @@ test "a padded part that fits three sizes waits for one that says which" {
   expect gathering.size == 3 and gathering.part_count == 3 and gathering.bit_count == 124
 }
 
+test "two padded parts that each leave the size open can fix it together" {
+  rate = Rate.five_sixths
+  (first, second) = each((1, 2), (2, 1))
+  parts = List.filled_by(3, number => padded(heard_part(rate, "ice", number), 15))
+  var gathering = Gathering.new(rate)
+  expect parts[1].size == 32 and parts[2].size == 24
+  gathering.add_padded(first, parts[first])
+  expect gathering.size is none and gathering.bit_count == if first == 1 { 25 } else { 18 }
+  gathering.add_padded(second, parts[second])
+  expect gathering.size == 3 and gathering.part_count == 2 and gathering.bit_count == 49
+}
+
 // All that a caller can learn of a gathering.
 data Seen {
   size: Int?,
