@@ -13,6 +13,7 @@ import ./codec/clean
 import ./codec/encoder
 import ./codec/frames
 import ./codec/gatherings
+import ./codec/lengths
 import ./codec/model
 import ./codec/parts
 import ./codec/proofs/best
@@ -107,7 +108,7 @@ pub type PartNumber = parts.PartNumber
 
 // The number of bits in one part of a report of this many bytes.
 pub fn part_bit_count(rate: Rate, size: Size, number: PartNumber) -> Int {
-  parts.sent_count(rate, number, size + frames.checksum_size)
+  lengths.of_part(rate, number, size)
 }
 
 // Returns the bits to transmit for one part of a report.
@@ -155,7 +156,7 @@ pub fn Decoder.decode(edit self, rate: Rate, received: [Confidence]) -> edit [u8
 pub fn Decoder.decode_padded(edit self, rate: Rate, received: [Confidence]) -> edit [u8]
     fails Refusal {
   // Each byte of a report adds more than 8 bits to its part 0, so only one size can fit.
-  sizes = parts.padded_sizes(rate, 0, received.size) else fail :wrong_length
+  sizes = lengths.fitting_sizes(rate, 0, received.size, is_padded: true) else fail :wrong_length
   @decode(rate, received[..bit_count(rate, sizes.least)])
 }
 

@@ -3,9 +3,9 @@
 part proofs/tallies
 
 import ./buffers
-import ./frames
+import ./lengths { Sizes, max_fitting_sizes }
 import ./model { Part }
-import ./parts { PartNumber, Sizes }
+import ./parts { PartNumber }
 import ./rates { Rate }
 import ./soft { Confidence, max_confidence }
 
@@ -26,8 +26,8 @@ pub PartRefusal is Shown {
 
 const any_size = Sizes { least: 0, most: Size.largest() }
 
-// Up to four sizes share a padded length, and each byte of a report is 16 bits of the full code.
-const max_unsure = 3 * 16
+// The most by which the full codes of the sizes that fit a part can differ, at 16 bits for a byte.
+const max_unsure = 16 * (max_fitting_sizes - 1)
 
 // What's been heard at one position of the full code, and in how many parts.
 data Tally { sum: i16 = 0, count: i16 = 0 }
@@ -59,8 +59,8 @@ pub type Gathering {
   claim if @part_count == 0 {
     @sums.size == 0 and @sizes == any_size and every tally in @unsure { tally == Tally {} }
   } else {
-    @sums.size == model.full_size(@sizes.least + frames.checksum_size)
-      and 16 * (@sizes.most - @sizes.least) <= max_unsure
+    @sums.size == model.report_full_size(@sizes.least)
+      and @sizes.count() <= max_fitting_sizes
       and are_tallied(@rate, @accepted, @unsure, @sizes)
   }
 
@@ -78,8 +78,8 @@ spec fn are_tallied(
   unsure: [Tally; max_unsure],
   sizes: Sizes,
 ) -> Bool {
-  start = model.full_size(sizes.least + frames.checksum_size)
-  every at in start..model.full_size(sizes.most + frames.checksum_size) {
+  start = model.report_full_size(sizes.least)
+  every at in start..model.report_full_size(sizes.most) {
     unsure[at % max_unsure].sum == model.total_heard(rate, accepted, at)
       and unsure[at % max_unsure].count == model.times_heard(rate, accepted, at)
   }
@@ -108,17 +108,17 @@ pub fn Gathering.reset(edit self, rate: Rate) {
 
 // A report of this size gives each accepted part its length.
 pub spec fn Gathering.allows(self, size: Int) -> Bool {
-  every part in @accepted { model.has_length(@rate, part, size + frames.checksum_size) }
+  every part in @accepted { model.has_length(@rate, part, size) }
 }
 
 // A report of this size gives the part that length, and the accepted parts theirs.
 pub spec fn Gathering.fits(self, size: Size, number: Int, length: Int) -> Bool {
-  @allows(size) and length == model.part_size(@rate, number, size + frames.checksum_size)
+  @allows(size) and length == model.report_part_size(@rate, number, size)
 }
 
 // The same, for a part that's padded.
 pub spec fn Gathering.fits_padded(self, size: Size, number: Int, length: Int) -> Bool {
-  @allows(size) and model.pads(length, model.part_size(@rate, number, size + frames.checksum_size))
+  @allows(size) and model.pads(length, model.report_part_size(@rate, number, size))
 }
 
 // Adds the receiver's confidence in each bit of a part. A refused part changes nothing.
@@ -143,9 +143,9 @@ pub fn Gathering.add(edit self, number: PartNumber, received: [Confidence]) fail
   claim terminates
 
   if @part_count == max_parts { fail :too_many_parts }
-  frame_size = parts.frame_size(@rate, number, received.size) else fail :wrong_length
-  size = Size.of(frame_size - frames.checksum_size) else fail :wrong_length
-  @accept(number, received, Sizes { least: size, most: size }, proof_only(false))
+  fitting =
+    lengths.fitting_sizes(@rate, number, received.size, is_padded: false) else fail :wrong_length
+  @accept(number, received, fitting, proof_only(false))
 }
 
 // Does the same for a part that's padded to whole bytes. Several sizes may give part 1 or 2 the
@@ -173,7 +173,8 @@ pub fn Gathering.add_padded(edit self, number: PartNumber, received: [Confidence
   claim terminates
 
   if @part_count == max_parts { fail :too_many_parts }
-  fitting = parts.padded_sizes(@rate, number, received.size) else fail :wrong_length
+  fitting =
+    lengths.fitting_sizes(@rate, number, received.size, is_padded: true) else fail :wrong_length
   @accept(number, received, fitting, proof_only(true))
 }
 
@@ -187,10 +188,9 @@ fn Gathering.accept(
 ) fails PartRefusal {
   spec part = Part { number, received, is_padded }
 
-  proved require @part_count < max_parts, fitting.most - fitting.least <= 3
+  proved require @part_count < max_parts, fitting.count() <= max_fitting_sizes
   proved require every size: Size {
-    model.has_length(@rate, part, size + frames.checksum_size)
-      == (fitting.least <= size <= fitting.most)
+    model.has_length(@rate, part, size) == (fitting.least <= size <= fitting.most)
   }
 
   claim succeeds == (max(old @sizes.least, fitting.least) <= min(old @sizes.most, fitting.most))
@@ -205,7 +205,7 @@ fn Gathering.accept(
   (least, most) = (max(@sizes.least, fitting.least), min(@sizes.most, fitting.most))
   if least > most { fail :wrong_length }
 
-  end = rates.sent_count(:one_half, least + frames.checksum_size)
+  end = lengths.of_full_code(least)
   if @part_count == 0 {
     buffers.grow_exactly(edit @sums, end, 0)
     buffers.grow_exactly(edit @confidences, end, 0)
@@ -220,7 +220,7 @@ fn Gathering.accept(
   proof totals_are_small(@rate, @accepted)
   proof bits_are_few(@rate, @accepted, end)
 
-  sure = parts.sent_count(@rate, number, least + frames.checksum_size)
+  sure = lengths.of_part(@rate, number, least)
   add_to_sums(@rate, number, received[..sure], edit @sums, edit @confidences)
   prove every at in 0..end {
     @sums[at] == model.total_heard(@rate, @accepted + [part], at)
@@ -284,8 +284,8 @@ fn add_to_tallies(
   edit unsure: [Tally; max_unsure],
 ) {
   spec part = Part { number, received }
-  spec start = model.full_size(sizes.least + frames.checksum_size)
-  spec end = model.full_size(sizes.most + frames.checksum_size)
+  spec start = model.report_full_size(sizes.least)
+  spec end = model.report_full_size(sizes.most)
 
   proved require end <= start + max_unsure
   proved require received.size >= model.place_in_part(rate, number, end)
@@ -300,8 +300,8 @@ fn add_to_tallies(
       and after.count == before.count + Int(model.is_in_part(rate, number, at))
   }
 
-  first = parts.sent_count(rate, number, sizes.least + frames.checksum_size)
-  for index in first..parts.sent_count(rate, number, sizes.most + frames.checksum_size) {
+  first = lengths.of_part(rate, number, sizes.least)
+  for index in first..lengths.of_part(rate, number, sizes.most) {
     invariant every at in start..end {
       (before, after) = ((old unsure)[at % max_unsure], unsure[at % max_unsure])
       is_added =

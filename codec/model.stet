@@ -287,16 +287,23 @@ pub spec fn sends_part(rate: Rate, number: Int, frame: [u8], sent: Bits) -> Bool
   }
 }
 
-// This length is those bits, and then the fewest more that make a multiple of 8.
+// A report's frame has four more bytes than it does. These two take the report's size.
+pub spec fn report_full_size(size: Int) -> Int { full_size(size + 4) }
+
+pub spec fn report_part_size(rate: Rate, number: Int, size: Int) -> Int {
+  part_size(rate, number, size + 4)
+}
+
+// This length is that many bits, and then the fewest more that make a multiple of 8.
 pub spec fn pads(length: Int, bit_count: Int) -> Bool {
   length % 8 == 0 and 0 <= length - bit_count <= 7
 }
 
 pub spec data Part { number: Int, received: List<Confidence>, is_padded: Bool = false }
 
-// A frame of this size gives the part the length that was heard.
-pub spec fn has_length(rate: Rate, part: Part, frame_size: Int) -> Bool {
-  bit_count = part_size(rate, part.number, frame_size)
+// A report of this size gives the part the length that was heard.
+pub spec fn has_length(rate: Rate, part: Part, size: Int) -> Bool {
+  bit_count = report_part_size(rate, part.number, size)
   if part.is_padded { pads(part.received.size, bit_count) } else { part.received.size == bit_count }
 }
 

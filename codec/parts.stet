@@ -1,13 +1,11 @@
 // Splits a frame's full code, which is what rate 1/2 sends, into the parts that top a report up.
 // Part 0 is what a rate sends. The spare bits are the ones that it omits, or all of them at 1/2,
-// and they go to parts 1 and 2 in turn.
+// and they go to parts 1 and 2 in turn. Sizes here are a frame's, and lengths.stet has a report's.
 
 part proofs/positions
 
 import ./bits { Bits }
-import ./code
 import ./encoder
-import ./frames
 import ./model
 import ./proofs/symbols
 import ./rates { Rate }
@@ -52,60 +50,6 @@ pub fn sent_count(rate: Rate, number: PartNumber, frame_size: Int) -> Int {
     1 => spare.ceil_div(2)
     else => spare / 2
   }
-}
-
-// The size of the frame whose part has this many bits, if there is one.
-pub fn frame_size(rate: Rate, number: PartNumber, bit_count: Size) -> Size? {
-  claim if result is some(size) { model.part_size(rate, number, size) == bit_count }
-  claim every size: Int {
-    if size >= 0 and model.part_size(rate, number, size) == bit_count { result == size }
-  } by {
-    if size >= 0 { count_is(rate, number, 8 * size + 6) }
-  }
-
-  // One more bit would be past the frame's last step, but by less than a byte's steps.
-  steps = position(rate, number, bit_count) / 2
-  size = try Size.of((steps - code.memory) / 8)
-  if sent_count(rate, number, size) == bit_count { size } else { none }
-}
-
-// The number of frame sizes, from 0 up, whose part has at most this many bits.
-fn frames_within(rate: Rate, number: PartNumber, bit_count: Size) -> Int {
-  claim 0 <= result <= bit_count + 4
-  claim every size: Int {
-    if size >= 0 {
-      (size < result) == (model.part_size(rate, number, size) <= bit_count)
-    }
-  } by {
-    if size >= 0 { comes_after(rate, number, bit_count, model.full_size(size)) }
-  }
-
-  // Those frames end before the bit that would come next.
-  steps = position(rate, number, bit_count) / 2
-  (steps - code.memory + 8) / 8
-}
-
-// Every size of a report from `least` to `most`, in bytes.
-pub data Sizes { least: Size, most: Size } where least <= most
-
-// The sizes of the reports whose part has this many bits once it's padded to whole bytes, if there
-// are any. There can be several if the part grows by less than 8 bits for each byte of the report.
-pub fn padded_sizes(rate: Rate, number: PartNumber, length: Size) -> Sizes? {
-  claim every size: Size {
-    model.pads(length, model.part_size(rate, number, size + frames.checksum_size))
-      == (result is some(sizes) and sizes.least <= size <= sizes.most)
-  } by {
-    count_is(rate, number, 8 * (size + frames.checksum_size) + 6)
-  }
-
-  claim if result is some(sizes) {
-    sizes.most - sizes.least <= if number % 3 == 0 or rate is :one_half { 0 } else { 3 }
-  }
-
-  if length == 0 or length % 8 != 0 { return none }
-  least = max(frames_within(rate, number, length - 8) - frames.checksum_size, 0)
-  most = frames_within(rate, number, length) - 1 - frames.checksum_size
-  if least <= most { Sizes { least, most } } else { none }
 }
 
 pub fn encode(rate: Rate, number: PartNumber, frame: [u8]) -> Bits {

@@ -15,13 +15,3 @@ test "a part has the plain encoder's bits, wherever in a pattern it ends, and th
     expect sent_count(rate, number, size) == expected.size
   }
 }
-
-test "a padded length has just the sizes whose part fills that many bytes" {
-  (rate, number) = (each(Rate.all), each(0..3))
-  lengths =
-    List.filled_by(200, size => 8 * encode(rate, number, List.filled(size + 4, 0)).bytes.size)
-  for length in 0..300 {
-    sizes = padded_sizes(rate, number, length)
-    expect sizes?.least == lengths.find(length) and sizes?.most == lengths.find_last(length)
-  }
-}

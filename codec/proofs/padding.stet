@@ -8,8 +8,7 @@ import ../rates { Rate }
 
 pub proof fn first_part_is_counted(rate: Rate) {
   claim every size: Size {
-    model.part_size(rate, 0, size + frames.checksum_size)
-      == rates.sent_count(rate, size + frames.checksum_size)
+    model.report_part_size(rate, 0, size) == rates.sent_count(rate, size + frames.checksum_size)
   } by {
     parts.count_is(rate, 0, 8 * (size + frames.checksum_size) + 6)
   }
@@ -21,12 +20,7 @@ pub spec fn have_same_bits(a: Gathering, b: Gathering, size: Int) -> Bool {
   a.rate == b.rate
     and a.allows(size)
     and b.allows(size)
-    and are_same_before(
-      a.rate,
-      a.accepted,
-      b.accepted,
-      model.full_size(size + frames.checksum_size),
-    )
+    and are_same_before(a.rate, a.accepted, b.accepted, model.report_full_size(size))
 }
 
 spec fn are_same_before(rate: Rate, a: [Part], b: [Part], end: Int) -> Bool {
@@ -80,7 +74,7 @@ pub proof fn sums_match(a: Gathering, b: Gathering, size: Size) {
   require have_same_bits(a, b, size), a.confidences.size == b.confidences.size
   claim a.confidences == b.confidences and a.bit_count == b.bit_count
 
-  end = model.full_size(size + frames.checksum_size)
+  end = model.report_full_size(size)
   prove every at in 0..a.confidences.size { a.confidences[at] == b.confidences[at] } by {
     totals_match(a.rate, a.accepted, b.accepted, at, end)
   }
