@@ -32,21 +32,27 @@ const max_unsure = 16 * (max_fitting_sizes - 1)
 // What's been heard at one position of the full code, and in how many parts.
 data Tally { sum: i16 = 0, count: i16 = 0 }
 
+// While the size is open, a gathering only counts the bits that the least of its sizes has, so no
+// padding ever reaches `bit_count`, `sums` or `confidences`. What's heard past those waits in
+// `unsure`, until a later part shows whether it's padding.
 pub type Gathering {
+  // The rate that it was given by `new`, or by the latest `reset`.
   pub readonly rate: Rate,
   // The report's size in bytes, once the accepted parts fit only one. Until then it's open.
   pub readonly size: Size? = none,
   pub readonly part_count: Int where 0 <= it <= max_parts = 0,
-  // This, `sums` and `confidences` cover the least of `sizes`, so no padding ever reaches them.
+  // The number of bits that the accepted parts have for the least size that fits them.
   pub readonly bit_count: Int = 0,
   // The sizes that fit all the accepted parts.
   sizes: Sizes = any_size,
-  // These are exact, since limiting them along the way would make the order of the parts matter.
+  // One for each bit of the least size's full code, and none before the first part. They're exact,
+  // since limiting them along the way would make the order of the parts matter.
   sums: List<i16> = [],
-  // The sums, limited to a confidence's range. They're a reception at :one_half.
+  // For each bit of the least size's full code, the sum of what was heard of it, limited to a
+  // confidence's range. They're a reception at :one_half.
   pub readonly confidences: List<Confidence> = [],
-  // What's heard past the sums, and may yet turn out to be padding, by its position modulo 48.
-  // Keeping it here means that the order of the parts can't change how much room they need.
+  // What's heard past the sums, by its position modulo `max_unsure`. Keeping it here means that the
+  // order of the parts can't change how much room they need.
   unsure: [Tally; max_unsure] = [Tally {}; max_unsure],
   // Only claims see this, and it takes no memory.
   pub readonly accepted: ProofOnly<List<Part>> = proof_only([]),
@@ -61,25 +67,31 @@ pub type Gathering {
   } else {
     @sums.size == model.report_full_size(@sizes.least)
       and @sizes.count() <= max_fitting_sizes
-      and are_tallied(@rate, @accepted, @unsure, @sizes)
+      and are_tallied(@rate, @accepted, @unsure, @sums.size, model.report_full_size(@sizes.most))
   }
 
-  claim every at in 0..@sums.size { @sums[at] == model.total_heard(@rate, @accepted, at) }
-  claim @confidences.size == @sums.size and model.is_gathered(@rate, @accepted, @confidences)
+  claim are_summed(@rate, @accepted, @sums, @confidences)
 
   // So nothing overflows. No list has more than 2^48 items.
   claim every at in 0..@sums.size { Int(@sums[at]).abs() <= max_confidence * @part_count }
   claim 0 <= @bit_count <= @part_count * (1 << 48)
 
-// The tallies are exact at each position that some of these sizes have and others don't.
+// Each sum is exact, and has a confidence that's the sum once it's limited.
+spec fn are_summed(rate: Rate, accepted: [Part], sums: [i16], confidences: [Confidence]) -> Bool {
+  confidences.size == sums.size
+    and model.is_gathered(rate, accepted, confidences)
+    and every at in 0..sums.size { sums[at] == model.total_heard(rate, accepted, at) }
+}
+
+// The tallies are exact at each position from `start` up to `end`.
 spec fn are_tallied(
   rate: Rate,
   accepted: [Part],
   unsure: [Tally; max_unsure],
-  sizes: Sizes,
+  start: Int,
+  end: Int,
 ) -> Bool {
-  start = model.report_full_size(sizes.least)
-  every at in start..model.report_full_size(sizes.most) {
+  every at in start..end {
     unsure[at % max_unsure].sum == model.total_heard(rate, accepted, at)
       and unsure[at % max_unsure].count == model.times_heard(rate, accepted, at)
   }
@@ -202,80 +214,115 @@ fn Gathering.accept(
   claim if succeeds { @rate == old @rate and @accepted == old @accepted + [part] }
   claim if fails { (fails :wrong_length) and identical(self, old self) }
 
-  (least, most) = (max(@sizes.least, fitting.least), min(@sizes.most, fitting.most))
-  if least > most { fail :wrong_length }
+  sizes = @sizes.overlap(fitting) else fail :wrong_length
+  end = lengths.of_full_code(sizes.least)
+  settled = extend_sums(proof_only(@rate), @accepted, @unsure, end, edit @sums, edit @confidences)
+  added = add_to_sums(@rate, number, received, sizes.least, edit @sums, edit @confidences)
+  if sizes.count() > 1 { add_to_tallies(@rate, number, received, sizes, edit @unsure) }
 
-  end = lengths.of_full_code(least)
-  if @part_count == 0 {
-    buffers.grow_exactly(edit @sums, end, 0)
-    buffers.grow_exactly(edit @confidences, end, 0)
-  } else if end > @sums.size {
-    proof counts_add_up(@rate, @accepted, @unsure, @sums.size, end)
-    @bit_count += settle(@unsure, end, edit @sums, edit @confidences)
-  }
-
-  // The earlier parts are now gathered as far as `end`.
-  prove @sums.size == end and @bit_count == model.bits_before(@rate, @accepted, end)
-  prove every at in 0..end { @sums[at] == model.total_heard(@rate, @accepted, at) }
-  proof totals_are_small(@rate, @accepted)
-  proof bits_are_few(@rate, @accepted, end)
-
-  sure = lengths.of_part(@rate, number, least)
-  add_to_sums(@rate, number, received[..sure], edit @sums, edit @confidences)
-  prove every at in 0..end {
-    @sums[at] == model.total_heard(@rate, @accepted + [part], at)
-  } by {
-    parts.place_grows(@rate, number, at, end)
-  }
-
-  if least == most {
-    @size = least
-  } else {
-    add_to_tallies(@rate, number, received, Sizes { least, most }, edit @unsure)
-  }
-
-  @sizes = Sizes { least, most }
+  @sizes = sizes
+  @size = if sizes.count() == 1 { sizes.least } else { none }
   @part_count += 1
-  @bit_count += sure
+  @bit_count += settled + added
   @accepted = proof_only(@accepted + [part])
 }
 
-// Extends the sums to `end` with what turned out not to be padding, and returns its number of bits.
-fn settle(
+// Makes room for sums up to `end`, and starts the new ones with what the earlier parts left unsure
+// there, which has turned out not to be padding. Returns the number of bits that this settles.
+fn extend_sums(
+  rate: ProofOnly<Rate>,
+  earlier: ProofOnly<List<Part>>,
   unsure: [Tally; max_unsure],
   end: Int,
   edit sums: List<i16>,
   edit confidences: List<Confidence>,
 ) -> Int {
-  proved require confidences.size == sums.size <= end <= sums.size + max_unsure
+  proved require sums.size <= end and are_summed(rate, earlier, sums, confidences)
+  proved require (sums.size == 0) == earlier.is_empty() and earlier.size <= max_parts
+  proved require earlier.is_empty() or are_tallied(rate, earlier, unsure, sums.size, end)
 
-  claim sums.size == end and confidences.size == end
-  claim every at in 0..old sums.size {
-    sums[at] == (old sums)[at] and confidences[at] == (old confidences)[at]
+  claim sums.size == end and are_summed(rate, earlier, sums, confidences)
+  claim result
+    == model.bits_before(rate, earlier, end) - model.bits_before(rate, earlier, old sums.size)
+
+  // So the next part can't make anything overflow.
+  claim every at in 0..end { Int(sums[at]).abs() <= max_confidence * earlier.size } by {
+    totals_are_small(rate, earlier)
   }
 
-  claim every at in old sums.size..end {
-    sums[at] == unsure[at % max_unsure].sum and confidences[at] == model.limited(sums[at])
+  claim 0 <= model.bits_before(rate, earlier, end) <= earlier.size * (1 << 48) by {
+    bits_are_few(rate, earlier, end)
   }
-
-  claim result == count_between(unsure, old sums.size, end)
 
   start = sums.size
+  buffers.grow_exactly(edit sums, end, 0)
+  buffers.grow_exactly(edit confidences, end, 0)
 
-  // A push would otherwise double their room.
-  sums.reserve_exact(end - start)
-  confidences.reserve_exact(end - start)
+  // Nothing is unsure before the first part.
+  if start == 0 { return 0 }
+
   var bit_count = 0
   for at in start..end {
+    invariant bit_count
+      == model.bits_before(rate, earlier, at) - model.bits_before(rate, earlier, start)
+    invariant every k in 0..at {
+      sums[k] == model.total_heard(rate, earlier, k) and confidences[k] == model.limited(sums[k])
+    }
+
+    proof bits_add_up(rate, earlier, at)
     tally = unsure[at % max_unsure]
-    sums.push(tally.sum)
-    confidences.push(limited(tally.sum))
+    sums[at] = tally.sum
+    confidences[at] = limited(tally.sum)
     bit_count += tally.count
   }
 
   bit_count
 }
 
+// Adds the bits that a part has for a report of this size, and returns their number.
+fn add_to_sums(
+  rate: Rate,
+  number: PartNumber,
+  received: [Confidence],
+  size: Size,
+  edit sums: [i16],
+  edit confidences: [Confidence],
+) -> Int {
+  spec part = Part { number, received }
+
+  // Testing this once saves a guard on each bit.
+  require confidences.size == sums.size
+  proved require received.size >= model.report_part_size(rate, number, size)
+  proved require sums.size == model.report_full_size(size)
+  proved require every at in 0..sums.size { Int(sums[at]).abs() <= max_confidence * max_parts }
+  proved require every at in 0..sums.size { confidences[at] == model.limited(sums[at]) }
+
+  claim result == model.report_part_size(rate, number, size)
+  claim every at in 0..sums.size {
+    sums[at] == (old sums)[at] + model.heard_in(rate, part, at)
+  } by {
+    parts.place_grows(rate, number, at, sums.size)
+  }
+
+  claim every at in 0..sums.size { confidences[at] == model.limited(sums[at]) }
+
+  bit_count = lengths.of_part(rate, number, size)
+  for index, confidence in received[..bit_count] {
+    invariant every at in 0..sums.size {
+      is_added = model.place_in_part(rate, number, at) < index
+      sums[at] == (old sums)[at] + if is_added { model.heard_in(rate, part, at) } else { 0 }
+    }
+
+    proof parts.position_is_inside(rate, number, index, sums.size)
+    at = parts.position(rate, number, index)
+    sums[at] += confidence
+    confidences[at] = limited(sums[at])
+  }
+
+  bit_count
+}
+
+// Adds the bits of a part that the largest of these sizes has, and the least doesn't.
 fn add_to_tallies(
   rate: Rate,
   number: PartNumber,
@@ -315,36 +362,6 @@ fn add_to_tallies(
     edit tally = unsure[parts.position(rate, number, index) % max_unsure]
     tally.sum += received[index]
     tally.count += 1
-  }
-}
-
-fn add_to_sums(
-  rate: Rate,
-  number: PartNumber,
-  received: [Confidence],
-  edit sums: [i16],
-  edit confidences: [Confidence],
-) {
-  spec part = Part { number, received }
-
-  proved require received.size == model.place_in_part(rate, number, sums.size)
-  proved require confidences.size == sums.size
-  proved require every at in 0..sums.size { Int(sums[at]).abs() <= max_confidence * max_parts }
-  proved require every at in 0..sums.size { confidences[at] == model.limited(sums[at]) }
-
-  claim every at in 0..sums.size { sums[at] == (old sums)[at] + model.heard_in(rate, part, at) }
-  claim every at in 0..sums.size { confidences[at] == model.limited(sums[at]) }
-
-  for index, confidence in received {
-    invariant every at in 0..sums.size {
-      is_added = model.place_in_part(rate, number, at) < index
-      sums[at] == (old sums)[at] + if is_added { model.heard_in(rate, part, at) } else { 0 }
-    }
-
-    proof parts.position_is_inside(rate, number, index, sums.size)
-    at = parts.position(rate, number, index)
-    sums[at] += confidence
-    confidences[at] = limited(sums[at])
   }
 }
 

@@ -26,6 +26,12 @@ pub data Sizes { least: Size, most: Size } where least <= most
 
 pub fn Sizes.count(self) -> Int { @most - @least + 1 }
 
+// The sizes that are in both, if there are any.
+pub fn Sizes.overlap(self, other: Sizes) -> Sizes? {
+  (least, most) = (max(@least, other.least), min(@most, other.most))
+  if least <= most { Sizes { least, most } } else { none }
+}
+
 // Each byte of a report adds at least 2 bits to a part, so this many sizes can share a padded
 // length.
 pub const max_fitting_sizes = 4

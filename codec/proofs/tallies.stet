@@ -1,32 +1,13 @@
-// Why the tallies of what may be padding give exact sums and counts, and when the size is fixed.
+// Why a gathering's counts are exact and nothing overflows, and when its size is fixed.
 
 part of gatherings
 
-// The number of bits that were heard from `start` up to `end`.
-spec fn count_between(unsure: [Tally; max_unsure], start: Int, end: Int) -> Int {
-  decreases max(end - start, 0)
+proof fn bits_add_up(rate: Rate, accepted: [Part], at: Int) {
+  require at >= 0
+  claim model.bits_before(rate, accepted, at + 1)
+    == model.bits_before(rate, accepted, at) + model.times_heard(rate, accepted, at)
 
-  if end <= start or start < 0 { return 0 }
-  count_between(unsure, start, end - 1) + unsure[(end - 1) % max_unsure].count
-}
-
-proof fn counts_add_up(
-  rate: Rate,
-  accepted: [Part],
-  unsure: [Tally; max_unsure],
-  start: Int,
-  end: Int,
-) {
-  require 0 <= start <= end
-  require every at in start..end {
-    unsure[at % max_unsure].count == model.times_heard(rate, accepted, at)
-  }
-
-  claim model.bits_before(rate, accepted, end)
-    == model.bits_before(rate, accepted, start) + count_between(unsure, start, end)
-  decreases end - start
-
-  if start < end { counts_add_up(rate, accepted, unsure, start, end - 1) }
+  if not accepted.is_empty() { bits_add_up(rate, accepted[..accepted.size - 1], at) }
 }
 
 proof fn totals_are_small(rate: Rate, accepted: [Part]) {
