@@ -4,6 +4,7 @@
 
 import ./codec/frames
 import ./codec/model
+import ./codec/proofs/answers { answer, gathered_answer, padded_answer }
 import ./codec/proofs/best
 import ./codec/proofs/padding
 import ./codec/proofs/sending
@@ -89,13 +90,7 @@ pub fn fits_best(edit decoder: Decoder, rate: Rate, received: [Confidence], othe
 pub fn agree(edit one: Decoder, edit another: Decoder, rate: Rate, received: [Confidence]) -> Bool {
   claim result
 
-  first = decode(edit one, rate, received) catch refusal {
-    _ = decode(edit another, rate, received) catch again { return again == refusal }
-    return false
-  }
-
-  second = decode(edit another, rate, received) catch _ { return false }
-  first == second
+  answer(edit one, rate, received) == answer(edit another, rate, received)
 }
 
 // A padded reception is the wrong length just when no report has that length once it's padded.
@@ -122,14 +117,9 @@ pub fn padded_agrees(
   proved require model.pads(received.size, bit_count(rate, size))
   claim result
 
+  proof padding.first_part_is_counted(rate)
   cut = received[..bit_count(rate, size)]
-  first = decode_padded(edit one, rate, received) catch refusal {
-    _ = decode(edit another, rate, cut) catch again { return again == refusal }
-    return false
-  }
-
-  second = decode(edit another, rate, cut) catch _ { return false }
-  first == second
+  padded_answer(edit one, rate, received) == answer(edit another, rate, cut)
 }
 
 // Any report can be encoded. That the bits are the model's is claimed on `encode` itself.
@@ -175,7 +165,7 @@ pub fn gatherings_agree(
 
   // Neither the sizes that fit nor the exact sums depend on the order.
   proof topping_up.order_is_ignored(a, b)
-  are_decoded_alike(edit one, edit another, a, b)
+  gathered_answer(edit one, a) == gathered_answer(edit another, b)
 }
 
 // What's heard of the padding changes nothing that a gathering shows, even while its size is open.
@@ -224,21 +214,7 @@ fn look_alike(
   proof padding.sums_match(a, b, size)
   (a.size, a.part_count, a.bit_count) == (b.size, b.part_count, b.bit_count)
     and a.confidences == b.confidences
-    and are_decoded_alike(edit one, edit another, a, b)
-}
-
-fn are_decoded_alike(edit one: Decoder, edit another: Decoder, a: Gathering, b: Gathering) -> Bool {
-  proved require a.size == b.size and a.part_count == b.part_count
-  proved require a.confidences == b.confidences
-  claim result
-
-  first = decode_gathering(edit one, a) catch refusal {
-    _ = decode_gathering(edit another, b) catch again { return again == refusal }
-    return false
-  }
-
-  second = decode_gathering(edit another, b) catch _ { return false }
-  first == second
+    and gathered_answer(edit one, a) == gathered_answer(edit another, b)
 }
 
 // Part 0 alone gives the answer that `decode` gives for it.
@@ -256,11 +232,8 @@ pub fn first_part_agrees(
   // The gathering and the decoder accept the same lengths.
   prove if report_size(rate, received.size) is some(size) { gathering.fits(size, 0, received.size) }
   gathering.add(0, received) catch refusal {
-    _ = decode(edit decoder, rate, received) catch again {
-      return refusal is :wrong_length and again is :wrong_length
-    }
-
-    return false
+    return refusal is :wrong_length
+      and answer(edit decoder, rate, received) == :refused(:wrong_length)
   }
 
   proof topping_up.first_part_is_alike(gathering, received)
@@ -278,13 +251,7 @@ fn answers_match(
   proved require topping_up.decode_alike(rate, received, gathering.confidences)
   claim result
 
-  first = decode_gathering(edit decoder, gathering) catch refusal {
-    _ = decode(edit decoder, rate, received) catch again { return again == refusal }
-    return false
-  }
-
-  second = decode(edit decoder, rate, received) catch _ { return false }
-  first == second
+  gathered_answer(edit decoder, gathering) == answer(edit decoder, rate, received)
 }
 
 // A part that's sent, and how strongly each of its bits is heard.

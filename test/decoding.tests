@@ -4,8 +4,9 @@ import random
 import ../codec/encoder
 import ../codec/frames
 import ../codec/plain
+import ../codec/proofs/answers { Answer, answer }
 import ../glacier { Confidence, Decoder, Rate, Refusal, bit_count, confidence, encode }
-import ./helpers { Answer, answer, heard, with_noise }
+import ./helpers { heard, with_noise }
 
 test confidence {
   0.0             => 0

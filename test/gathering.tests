@@ -2,8 +2,9 @@
 
 import random
 import ../codec/plain
+import ../codec/proofs/answers { answer, gathered_answer }
 import ../glacier { Confidence, Decoder, Gathering, PartRefusal, Rate }
-import ./helpers { answer, gathered_answer, heard_part, with_a_dropout, with_noise }
+import ./helpers { heard_part, with_a_dropout, with_noise }
 
 test "a report with a dropout comes through once it's topped up twice" {
   var gathering = Gathering.new(:three_quarters), decoder = Decoder.new()

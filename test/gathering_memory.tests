@@ -2,9 +2,10 @@
 
 import random
 import sim
+import ../codec/proofs/answers { gathered_answer }
 import ../glacier { Confidence, Decoder, Gathering, Rate }
 import ../ice { Channel, Site }
-import ./helpers { Heard, gathered_answer, heard_part, offer, padded }
+import ./helpers { Heard, heard_part, offer, padded }
 
 // A gathering may hold 48 bytes for each byte of a report's frame, and at most 1 KB more.
 fn frame_room(report_size: Size) -> Int { 48 * (report_size + 4) }

@@ -1,8 +1,8 @@
-// What the tests share: ways to hear the bits that were sent, and what a decoder makes of them. It
+// What the tests share: ways to hear the bits that were sent, and to hand them to a gathering. It
 // isn't a .tests file, since the scripts' programs couldn't import one.
 
 import random
-import ../glacier { Bits, Confidence, Decoder, Gathering, PartNumber, Rate, Refusal }
+import ../glacier { Bits, Confidence, Gathering, PartNumber, Rate }
 
 // What a receiver hears without noise: `strength` for each 1, and its opposite for each 0.
 pub fn heard(sent: Bits, strength: Confidence = 15) -> List<Confidence> {
@@ -60,22 +60,4 @@ pub fn offer(edit gathering: Gathering, part: Heard) -> Bool {
   } catch _ {
     false
   }
-}
-
-// A report or a refusal, as a value that can be compared with another.
-pub type Answer = report(List<u8>) | refused(Refusal)
-
-pub fn answer(edit decoder: Decoder, rate: Rate, received: [Confidence]) -> Answer {
-  report = decoder.decode(rate, received) catch refusal { return :refused(refusal) }
-  :report(copy report)
-}
-
-pub fn padded_answer(edit decoder: Decoder, rate: Rate, received: [Confidence]) -> Answer {
-  report = decoder.decode_padded(rate, received) catch refusal { return :refused(refusal) }
-  :report(copy report)
-}
-
-pub fn gathered_answer(edit decoder: Decoder, gathering: Gathering) -> Answer {
-  report = decoder.decode_gathering(gathering) catch refusal { return :refused(refusal) }
-  :report(copy report)
 }

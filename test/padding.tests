@@ -2,11 +2,9 @@
 
 import random
 import ../codec/plain
+import ../codec/proofs/answers { Answer, answer, gathered_answer, padded_answer }
 import ../glacier { Confidence, Decoder, Gathering, Rate }
-import ./helpers {
-  Answer, Heard, answer, gathered_answer, heard, heard_part, offer, padded, padded_answer,
-  with_a_dropout, with_noise,
-}
+import ./helpers { Heard, heard, heard_part, offer, padded, with_a_dropout, with_noise }
 
 fn padded_at_random(edit rng: random.Rng, received: [Confidence]) -> List<Confidence> {
   var whole = copy received
