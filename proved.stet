@@ -6,6 +6,7 @@
 part codec/proofs/promise_helpers
 
 import ./codec/frames
+import ./codec/lengths
 import ./codec/model
 import ./codec/proofs/answers { answer, gathered_answer, padded_answer }
 import ./codec/proofs/best
@@ -169,7 +170,7 @@ pub fn first_part_agrees(
   claim result
 
   gathering.reset(rate)
-  proof topping_up.first_part_fits(gathering, received.size)
+  proof lengths.first_part_is_counted(rate)
 
   // The gathering and the decoder accept the same lengths.
   prove if report_size(rate, received.size) is some(size) { gathering.fits(size, 0, received.size) }
@@ -208,7 +209,7 @@ pub fn decode_padded(edit decoder: Decoder, rate: Rate, received: [Confidence]) 
   claim never panics
   claim terminates
 
-  proof padding.first_part_is_counted(rate)
+  proof lengths.first_part_is_counted(rate)
   copy decoder.decode_padded(rate, received)
 }
 
@@ -224,7 +225,7 @@ pub fn padded_agrees(
   proved require model.pads(received.size, bit_count(rate, size))
   claim result
 
-  proof padding.first_part_is_counted(rate)
+  proof lengths.first_part_is_counted(rate)
   cut = received[..bit_count(rate, size)]
   padded_answer(edit one, rate, received) == answer(edit another, rate, cut)
 }

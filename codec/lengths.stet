@@ -76,3 +76,12 @@ fn sizes_within(rate: Rate, number: PartNumber, bit_count: Size) -> Int {
   largest_frame = (steps - code.memory).floor_div(8)
   max(largest_frame - frames.checksum_size + 1, 0)
 }
+
+// Part 0 is as long as what the rate sends.
+pub proof fn first_part_is_counted(rate: Rate) {
+  claim every size: Size {
+    model.report_part_size(rate, 0, size) == rates.sent_count(rate, size + frames.checksum_size)
+  } by {
+    parts.count_is(rate, 0, 8 * (size + frames.checksum_size) + 6)
+  }
+}

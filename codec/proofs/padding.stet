@@ -6,14 +6,6 @@ import ../model { Part }
 import ../parts
 import ../rates { Rate }
 
-pub proof fn first_part_is_counted(rate: Rate) {
-  claim every size: Size {
-    model.report_part_size(rate, 0, size) == rates.sent_count(rate, size + frames.checksum_size)
-  } by {
-    parts.count_is(rate, 0, 8 * (size + frames.checksum_size) + 6)
-  }
-}
-
 // Both accepted the same parts of a report of this size, and heard the same of each bit that was
 // sent for it. Only what came after those bits may differ.
 pub spec fn have_same_bits(a: Gathering, b: Gathering, size: Int) -> Bool {

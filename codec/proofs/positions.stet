@@ -82,6 +82,24 @@ proof fn nth_is_spare(rate: Rate, rank: Int) {
   spares_are_the_rest(rate, at)
 }
 
+// A part has the bit at that position, and it's the one with that index.
+proof fn position_has_place(rate: Rate, number: PartNumber, index: Int) {
+  spec at = position_of(rate, number, index)
+
+  require index >= 0
+
+  claim at >= 0 and model.is_in_part(rate, number, at)
+  claim model.place_in_part(rate, number, at) == index
+
+  if number % 3 == 0 {
+    nth_is_sent(rate, index)
+  } else {
+    nth_is_spare(rate, 2 * index + number % 3 - 1)
+  }
+
+  place_is(rate, number, at)
+}
+
 // A later position's bit comes after an earlier one's.
 pub proof fn place_grows(rate: Rate, number: Int, at: Int, later: Int) {
   require 0 <= at <= later
@@ -107,13 +125,7 @@ pub proof fn position_is_inside(rate: Rate, number: PartNumber, index: Int, end:
     place_grows(rate, number, min(at, other), max(at, other))
   }
 
-  if number % 3 == 0 {
-    nth_is_sent(rate, index)
-  } else {
-    nth_is_spare(rate, 2 * index + number % 3 - 1)
-  }
-
-  place_is(rate, number, at)
+  position_has_place(rate, number, index)
 }
 
 // A part's bit is at or past a position just when no more than the bits before it come before that.
@@ -124,13 +136,7 @@ pub proof fn comes_after(rate: Rate, number: PartNumber, index: Int, end: Int) {
 
   claim (end <= at) == (model.place_in_part(rate, number, end) <= index)
 
-  if number % 3 == 0 {
-    nth_is_sent(rate, index)
-  } else {
-    nth_is_spare(rate, 2 * index + number % 3 - 1)
-  }
-
-  place_is(rate, number, at)
+  position_has_place(rate, number, index)
 }
 
 // Sending a part

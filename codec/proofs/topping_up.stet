@@ -1,7 +1,6 @@
 // What the plain decoder makes of a gathering's sums.
 
 import ../bits { Bits }
-import ../frames
 import ../gatherings { Gathering }
 import ../model {
   Part, came_from, full_bit, full_size, heard, heard_in, is_decoded, is_in_part, is_silent, metric,
@@ -30,16 +29,6 @@ pub proof fn order_is_ignored(a: Gathering, b: Gathering) {
 }
 
 // Part 0 alone
-
-pub proof fn first_part_fits(gathering: Gathering, length: Int) {
-  require gathering.part_count == 0
-  claim every size: Size {
-    gathering.fits(size, 0, length)
-      == (rates.sent_count(gathering.rate, size + frames.checksum_size) == length)
-  } by {
-    parts.count_is(gathering.rate, 0, 8 * (size + frames.checksum_size) + 6)
-  }
-}
 
 // The same is heard of each symbol in the first steps, at this rate and in the full code.
 spec fn are_alike(rate: Rate, received: [Confidence], full: [Confidence], steps: Int) -> Bool {
