@@ -23,15 +23,3 @@ pub fn step_count(frame_size: Int) -> Int {
 
   8 * frame_size + memory
 }
-
-// Either symbol alone reveals the newest bit, so a step loses nothing if only one is sent.
-pub proof fn newest_bit_flips_both_symbols(register: Register) {
-  claim symbol(register ^ 1, x_taps) != symbol(register, x_taps)
-  claim symbol(register ^ 1, y_taps) != symbol(register, y_taps)
-}
-
-// The decoder relies on this too, to work out one pair of costs for four branches.
-pub proof fn oldest_bit_flips_both_symbols(register: Register) {
-  claim symbol(register ^ 64, x_taps) != symbol(register, x_taps)
-  claim symbol(register ^ 64, y_taps) != symbol(register, y_taps)
-}

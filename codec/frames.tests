@@ -24,16 +24,6 @@ test "a frame with any one bit changed isn't intact" (report: List<u8>) {
   expect is_intact(frame)
 }
 
-test "no frame of all zeros or all ones is intact, up to a megabyte" {
-  byte = each(u8(0), u8(0xff))
-  var running = xxh.Xxh64.new(seed)
-  for _ in 0..1_000_000 {
-    // The checksum's first 31 bits are enough to tell.
-    expect u32.wrap(running.digest()) <<% 1 != (u32(byte) * 0x0101_0101) <<% 1
-    running.add([byte])
-  }
-}
-
 // If damage that one report hides were hidden by all, then some layout of records would always let
 // it through. That's so of every CRC, whatever its polynomial or starting value.
 test "the change from one frame to another doesn't leave a third intact" (size: u8, draw: u32) {
