@@ -246,9 +246,7 @@ fn extend_sums(
     == model.bits_before(rate, earlier, end) - model.bits_before(rate, earlier, old sums.size)
 
   // So the next part can't make anything overflow.
-  claim every at in 0..end { Int(sums[at]).abs() <= max_confidence * earlier.size } by {
-    totals_are_small(rate, earlier)
-  }
+  claim every at in 0..end { Int(sums[at]).abs() <= max_confidence * earlier.size }
 
   claim 0 <= model.bits_before(rate, earlier, end) <= earlier.size * (1 << 48) by {
     bits_are_few(rate, earlier, end)
@@ -263,12 +261,6 @@ fn extend_sums(
 
   var bit_count = 0
   for at in start..end {
-    invariant bit_count
-      == model.bits_before(rate, earlier, at) - model.bits_before(rate, earlier, start)
-    invariant every k in 0..at {
-      sums[k] == model.total_heard(rate, earlier, k) and confidences[k] == model.limited(sums[k])
-    }
-
     proof bits_add_up(rate, earlier, at)
     tally = unsure[at % max_unsure]
     sums[at] = tally.sum

@@ -171,7 +171,6 @@ inline fn Search.take_eight_steps(
   var paths = [u8(0); 64]
   for k in 0..64 { paths[k] = u8(4 * k) }
   spec steps = @steps
-  proof paths_begin(rate, received, steps, paths)
   for offset in 0..8 {
     // Each lane has the plain decoder's metric for its state, and the start of that state's path.
     invariant are_exact(rate, received, steps + offset, (offset + 3) % 4, @metrics, @subtracted)
@@ -189,7 +188,6 @@ inline fn Search.take_eight_steps(
     }
 
     proof room_lasts(rate, steps, offset)
-    prove are_at_most(@metrics, top)
     proof counts_in_phase(rate, received, steps, first, offset)
     at = rates.sent_before(rate, first + offset) - rates.sent_before(rate, first)
     costs = branch_costs(rate, first + offset, offset % 4, heard[at..])

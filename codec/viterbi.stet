@@ -83,6 +83,7 @@ fn Progress.run(
   claim never allocates
 
   loop {
+    // The settled bytes and the held choices are the plain decoder's.
     invariant @settled + @held <= frame.size and @is_right(rate, received, choices, frame)
     decreases frame.size - @settled - @held
 

@@ -191,7 +191,6 @@ inline fn list_marks(marks: Marks, edit indexes: [u16; batch_size + 16]) -> Size
         left = masks.clear_first_set_bit(left)
       }
 
-      proof clearing_drops_one(left)
       if left == 0 { break }
       at += 4
     }

@@ -68,11 +68,6 @@ spec fn follows_step(turn: Int, costs: Costs, metrics: Row, before: Row, after: 
   every k in 0..64 { after[k] == before[chosen_lane(k, turn, costs, metrics)] }
 }
 
-proof fn paths_begin(rate: Rate, received: [Confidence], steps: Int, paths: Row) {
-  require every k in 0..64 { paths[k] == 4 * k }
-  claim are_paths(rate, received, steps, 0, false, paths)
-}
-
 proof fn paths_go_on(
   rate: Rate,
   received: [Confidence],

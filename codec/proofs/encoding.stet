@@ -54,7 +54,6 @@ proof fn one_more_symbol(rate: Rate, word: u64, before: u64, sent: u64, position
 
   claim has_symbols(rate, word, sent, position + 1)
 
-  symbols.next_place(rate, position, words.group_steps(rate))
   if is_one {
     prove every index in 0..64 {
       words.word_bit(sent, index) == (words.word_bit(before, index) or index == used)
@@ -184,7 +183,6 @@ proof fn group_is_encoded(
   claim model.is_encoded(rate, frame, bytes, 8 * start + words.group_steps(rate))
 
   words.group_is_whole(rate)
-  unfold is_group_sent(rate, word, sent)
   prove every step in 8 * start..8 * start + words.group_steps(rate) {
     model.is_step_encoded(rate, frame, bytes, step)
   } by {
@@ -194,14 +192,5 @@ proof fn group_is_encoded(
     words.symbol_is_the_frames(word, word >> 8, frame, 8 * start, offset, 0)
     words.symbol_is_the_frames(word, word >> 8, frame, 8 * start, offset, 1)
     prove has_symbol(rate, word, sent, offset, 0) and has_symbol(rate, word, sent, offset, 1)
-    prove if model.is_sent(rate, offset, 0) {
-      model.bit_at(bytes, 8 * to + model.place(rate, offset, 0))
-        == words.word_bit(sent, model.place(rate, offset, 0))
-    }
-
-    prove if model.is_sent(rate, offset, 1) {
-      model.bit_at(bytes, 8 * to + model.place(rate, offset, 1))
-        == words.word_bit(sent, model.place(rate, offset, 1))
-    }
   }
 }

@@ -150,7 +150,6 @@ proof fn room_lasts(rate: Rate, steps: Int, offset: Int) {
   claim highest(rate, steps, offset + 1) + 15 < 255
 
   unfold highest(rate, steps, offset)
-  unfold model.sent_before(rate, steps + offset + 1)
   symbols.count_is(rate, steps)
   symbols.count_is(rate, steps + 4)
   symbols.count_is(rate, steps + offset + 1)

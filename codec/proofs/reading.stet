@@ -62,8 +62,6 @@ proof fn step_fits(rate: Rate, step: Int) {
   claim model.sent_before(rate, step + 1)
     == model.sent_before(rate, step) + model.sent_in(rate, step)
   claim check_place(rate, step + 1) <= 8 * group(rate).sent_bytes
-
-  words.group_is_whole(rate)
 }
 
 proof fn one_more_step(
@@ -140,8 +138,6 @@ proof fn reading_is_linear(
   prove every step in 0..words.group_steps(rate) {
     is_step_read(rate, state_a ^ state_b, bits_a ^ bits_b, a ^ b, step)
   } by {
-    prove is_step_read(rate, state_a, bits_a, a, step)
-      and is_step_read(rate, state_b, bits_b, b, step)
     words.symbol_is_linear(state_a, a, state_b, b, step, 0)
     words.symbol_is_linear(state_a, a, state_b, b, step, 1)
     words.xor_has_bit(bits_a, bits_b, model.place(rate, step, 0))

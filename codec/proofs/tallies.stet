@@ -10,12 +10,6 @@ proof fn bits_add_up(rate: Rate, accepted: [Part], at: Int) {
   if not accepted.is_empty() { bits_add_up(rate, accepted[..accepted.size - 1], at) }
 }
 
-proof fn totals_are_small(rate: Rate, accepted: [Part]) {
-  claim every at: Int {
-    model.total_heard(rate, accepted, at).abs() <= max_confidence * accepted.size
-  }
-}
-
 proof fn bits_are_few(rate: Rate, accepted: [Part], end: Int) {
   require 0 <= end <= 1 << 48
   claim 0 <= model.bits_before(rate, accepted, end) <= accepted.size * (1 << 48)

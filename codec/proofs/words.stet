@@ -55,9 +55,7 @@ pub spec fn is_group_start(rate: Rate, start: Int, to: Int) -> Bool {
 
 pub proof fn next_group_start(rate: Rate, start: Int, to: Int) {
   require is_group_start(rate, start, to)
-  claim is_group_start(rate, start + group(rate).frame_bytes, to + group(rate).sent_bytes) by {
-    cases rate
-  }
+  claim is_group_start(rate, start + group(rate).frame_bytes, to + group(rate).sent_bytes)
 
   group_is_whole(rate)
   symbols.pattern_repeats(rate, 8 * start, group_steps(rate))
