@@ -218,10 +218,10 @@ fn Gathering.accept(
   end = lengths.of_full_code(sizes.least)
   settled = extend_sums(proof_only(@rate), @accepted, @unsure, end, edit @sums, edit @confidences)
   added = add_to_sums(@rate, number, received, sizes.least, edit @sums, edit @confidences)
-  if sizes.count() > 1 { add_to_tallies(@rate, number, received, sizes, edit @unsure) }
+  if sizes.least < sizes.most { add_to_tallies(@rate, number, received, sizes, edit @unsure) }
 
   @sizes = sizes
-  @size = if sizes.count() == 1 { sizes.least } else { none }
+  @size = if sizes.least == sizes.most { sizes.least } else { none }
   @part_count += 1
   @bit_count += settled + added
   @accepted = proof_only(@accepted + [part])

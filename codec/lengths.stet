@@ -24,7 +24,8 @@ pub fn of_part(rate: Rate, number: PartNumber, size: Size) -> Int {
 // Every size from `least` to `most`.
 pub data Sizes { least: Size, most: Size } where least <= most
 
-pub fn Sizes.count(self) -> Int { @most - @least + 1 }
+// This is a spec function so that a caller's proofs needn't assume that it returns.
+pub spec fn Sizes.count(self) -> Int { @most - @least + 1 }
 
 // The sizes that are in both, if there are any.
 pub fn Sizes.overlap(self, other: Sizes) -> Sizes? {
