@@ -1,12 +1,26 @@
 # glacier
-Error correction for faint reports from probes buried in ice. It adds a checksum to a report, encodes
-it with a punctured convolutional code, and recovers it with a soft-decision Viterbi decoder. A
-report that's refused can be topped up with more bits. The module `ice` simulates a link that fades
-as the probe drifts.
+A probe that's buried in ice has a weak radio, and each bit that it sends costs battery. This Stet
+package gets its reports through. It adds a checksum and extra bits to a report, so that the
+receiver can correct the bits that noise has changed. If the noise was too much, the report is
+refused, and the probe can top it up with more bits. The module `ice` simulates such a link.
 
-## Using it
-Add the package to your project with `stet add PATH_TO_THIS_FOLDER probes/glacier`. That checks the
-proofs that rule out panics, which takes about half a minute.
+## Sending and recovering a report
+- A **report** is any bytes. Its *size* is in bytes, and the *length* of what's sent is in bits.
+- A **rate** is the share of the sent bits that carry data, from `:one_half` to `:seven_eighths`. A
+  higher rate sends fewer bits, and needs a better link. Both ends must use the same one.
+- A **confidence** is what the receiver believes about one bit. It runs from -15 (surely 0) through
+  0 (unknown) to 15 (surely 1).
+- A link's strength, `snr_db`, is its **signal-to-noise ratio** in decibels. That's the energy of
+  one sent bit over the density of the noise, which radio engineers call Es/N0.
+
+To try it, make a project and add the package, which takes about half a minute.
+
+    stet new probe tool empty
+    cd probe
+    stet add PATH_TO_THIS_FOLDER probes/glacier
+
+Then save this program as src/main.stet, and run it with `stet run src/main.stet`. What it prints is
+shown below it.
 
 ```stet
 import probes/glacier { Confidence, Decoder }
@@ -16,38 +30,39 @@ fn main() {
   var channel = Channel.new(Site { snr_db: 1.0 }, 7)  // 7 seeds the noise.
   var decoder = Decoder.new(), received = List<Confidence>()  // Keep both for the next report.
 
+  // The probe picks a rate for the link, and sends its reading.
   reading = "pressure=612kPa"
   rate = glacier.rate_for(channel.snr_db(), reading.size)
   channel.transmit(glacier.encode(rate, reading), edit received)
 
+  // The receiver recovers it from its confidence in each bit.
   report = decoder.decode(rate, received) catch refusal {
     Console.print("Lost: {refusal}")
     return
   }
 
-  Console.print("{report.utf8_lossy()} at {rate.name}")  // pressure=612kPa at three_quarters
+  Console.print("{report.utf8_lossy()} at {rate.name}")
 }
+```
+```text
+pressure=612kPa at three_quarters
 ```
 
 | Call | What it does |
 |-|-|
-| `encode(rate, report)` | Returns the `Bits` to send for a report of any size. Send `size` of them, or all of their `bytes` if your radio only sends whole bytes (see below). |
+| `encode(rate, report)` | Returns the `Bits` to send, which has their number in `size`, and the bits packed in `bytes`. |
 | `decoder.decode(rate, received)` | Takes one `Confidence` for each bit that was sent. It returns the report, or fails with `:bad_checksum` or `:wrong_length`. The report is in the decoder's buffer, so copy it to keep it. |
-| `confidence(log_odds)` | Converts a real receiver's ln(P(1) / P(0)) to a `Confidence`, which runs from -15 (surely 0) through 0 (unknown) to 15 (surely 1). |
-| `rate_for(snr_db, size)` | Picks a rate that loses at most about one in 1,000 reports of `size` bytes on a steady link, if any does (see below). With no size, it picks for 64 bytes. |
-| `bit_count(rate, size)`, `report_size(rate, bits)` | Convert between a report's bytes and the bits sent for it. |
-
-There are five programs in examples/. Build and run one like this:
-
-    stet build examples/season.stet -o tmp/season && tmp/season
-
-season.stet follows a drifting probe for 120 days, speed.stet times the codec, losses.stet measures
-how many reports each rate loses, top_up.stet compares topping up with resending, and replay.stet is
-the load that the package is tuned on.
+| `confidence(log_odds)` | Converts a real receiver's ln(P(1) / P(0)) to a `Confidence`, in steps of a half. |
+| `rate_for(snr_db, size)` | Picks a rate that loses at most about one in 1,000 reports of that size on a steady link, if any does. With no size, it picks for 64 bytes. |
+| `bit_count(rate, size)`, `report_size(rate, bits)` | Convert between a report's size and the number of bits that are sent for it. |
 
 ## Topping up a refused report
-A probe can send a report in numbered parts, and the receiver can gather what it hears until the
-report comes through.
+A probe can send a report in numbered **parts**, and the receiver can add what it hears to a
+**gathering** until the report comes through. The **full code** is all the bits that `:one_half`
+sends, and a higher rate leaves some of them out. Part 0 is what `encode` gives at the rate. Part 1
+is the first, third, fifth and so on of the bits that were left out, or of all of them at
+`:one_half`, and part 2 is the others. After that, part n + 3 is part n. Parts may come in any
+order, any may be missing, and a repeated one counts again.
 
 ```stet
 import probes/glacier { Confidence, Decoder, Gathering, Rate }
@@ -77,124 +92,93 @@ fn main() {
   }
 }
 ```
-
-| Call | What it does |
-|-|-|
-| `encode_part(rate, report, number)` | Returns the `Bits` to send for a part, numbered from 0. |
-| `part_bit_count(rate, size, number)` | Says how many bits that part takes, for a report of `size` bytes. |
-| `Gathering.new(rate)` | Starts an empty gathering. |
-| `gathering.add(number, received)` | Takes one `Confidence` for each of the part's bits. It fails with a `PartRefusal`, and changes nothing, if it already has 1,000 parts (`:too_many_parts`), or if no report gives the part that length, or the fixed size doesn't (`:wrong_length`). |
-| `gathering.size`, `.part_count`, `.bit_count` | The report's size, which is none until the accepted parts fix it, as the first one from `add` does, and how many parts and bits have been accepted. |
-| `decoder.decode_gathering(gathering)` | Returns the report or fails as `decode` does, and leaves the gathering as it was. An empty one is `:wrong_length`. |
-| `gathering.reset(rate)` | Empties it for the next report, and keeps its room. |
-
-The full code is what `:one_half` sends. Part 0 is what `encode` gives at the rate. The spare bits
-are the rest of the full code, or all of it at `:one_half`. Part 1 is the first, third, fifth and so
-on of those, part 2 is the others, and part n + 3 is part n.
-
-Parts may come in any order, any may be missing, and one that's added twice counts twice. Each bit
-of the full code gets the exact sum of what was heard of it. Those sums, limited to -15 through 15,
-are decoded at `:one_half`. A gathering holds 48 bytes for each byte of the longest frame so far, and
-at most 1 KB more, however many parts it has and however it's reused.
-
-**Each decoding is another chance, of about one in 2^32, of a wrong report.** So decoding after each
-of six parts takes six such chances.
-
-On top_up.stet's fading link, with up to six transmissions each, resending delivers 630 of 1,000
-reports in 1.86 million bits. Topping up delivers 995 in 0.91 million.
-
-## Radios that only send whole bytes
-The probe sends all of `encode`'s or `encode_part`'s `bytes`, with the last one's padding. The
-receiver hands over all that it heard, and says that it's padded.
-
-```stet
-import probes/glacier { Bits, Confidence, Decoder, Gathering, Rate }
-import probes/glacier/ice { Channel, Site }
-
-// This radio gives eight confidences for each byte that's sent.
-fn radio(edit channel: Channel, bytes: [u8], edit received: List<Confidence>) {
-  channel.transmit(Bits { bytes, size: 8 * bytes.size }, edit received)
-}
-
-fn main() {
-  (rate, reading) = (Rate.three_quarters, "pressure=612kPa")
-  var channel = Channel.new(Site { snr_db: 3.0 }, 7), received = List<Confidence>()
-  var decoder = Decoder.new(), gathering = Gathering.new(rate)
-
-  radio(edit channel, glacier.encode(rate, reading).bytes, edit received)
-  Console.print(decoder.decode_padded(rate, received).utf8_lossy())  // pressure=612kPa
-
-  // Or in parts.
-  for number in 0..3 {
-    radio(edit channel, glacier.encode_part(rate, reading, number).bytes, edit received)
-    gathering.add_padded(number, received)
-  }
-
-  Console.print(decoder.decode_gathering(gathering).utf8_lossy())  // pressure=612kPa
-}
+```text
+After part 0: the report failed its checksum
+After part 1: the report failed its checksum
+pressure=612kPa in 316 bits
+After part 0: the report failed its checksum
+pressure=615kPa in 249 bits
 ```
 
 | Call | What it does |
 |-|-|
-| `decoder.decode_padded(rate, received)` | Takes one `Confidence` for each of the report's bits, and then the 0 to 7 more that make a multiple of 8, which it ignores. It fails with `:wrong_length` if no report has that length once it's padded, and otherwise answers as `decode` does. |
-| `gathering.add_padded(number, received)` | Does the same in place of `add`. One gathering may take both kinds of part, and both count toward its 1,000. Its `bit_count` leaves the padding out. |
+| `encode_part(rate, report, number)` | Returns the `Bits` to send for a part. |
+| `part_bit_count(rate, size, number)` | Says how many bits that part takes. |
+| `Gathering.new(rate)`, `gathering.reset(rate)` | Start an empty gathering, or empty one for the next report and keep its room. |
+| `gathering.add(number, received)` | Takes one `Confidence` for each of the part's bits. It fails with a `PartRefusal`, and changes nothing, if it already has 1,000 parts (`:too_many_parts`), or if no size of report fits both this part and the earlier ones (`:wrong_length`). |
+| `decoder.decode_gathering(gathering)` | Returns the report or fails as `decode` does, and leaves the gathering as it was. An empty one is `:wrong_length`. |
+| `gathering.size`, `.part_count`, `.bit_count` | Give the report's size, which is none until the parts fix it, and how many parts and bits have been accepted. Any part from `add` fixes the size. |
+| `gathering.rate` | Gives the rate from `new`, or from the latest `reset`. |
+| `gathering.confidences` | Gives, for each bit of the full code, the exact sum of what was heard of it, limited to -15 through 15. These are what's decoded, at `:one_half`. An empty gathering has none. |
 
-**A padded part 1 or 2 may leave the size open.** Above `:one_half`, up to four sizes can give it
-the same length: at `:three_quarters`, 24 bits may be a report of 2, 3 or 4 bytes. The gathering
-keeps such a part, and accepts any other that fits one of the sizes that are left. Until only one
-is, its `size` is none, its `bit_count` is that of the smallest, and decoding it fails with
-`:bad_checksum`, so ask for another part as usual. Any part 0 or exact part fixes the size, and
-nothing that was heard before it is lost.
+## Radios that only send whole bytes
+Such a radio sends all of `bytes`, so 0 to 7 bits of **padding** follow the real ones. Hand all that
+was heard to one of these calls, which ignore the padding. [DETAILS.md](DETAILS.md) has an example.
+
+| Call | What it does |
+|-|-|
+| `decoder.decode_padded(rate, received)` | Fails with `:wrong_length` if no report has that length once it's padded, and otherwise answers as `decode` does. |
+| `gathering.add_padded(number, received)` | Takes the place of `add`. A gathering may take both kinds of part, and both count toward its 1,000. Its `bit_count` leaves the padding out. |
+
+Above `:one_half`, up to four sizes of report can give part 1 or 2 the same padded length. The size
+then stays **open**, and the gathering accepts just the parts that fit one of the sizes that are
+left. Meanwhile its `size` is none, its `bit_count` and `confidences` are those of the smallest
+size, and decoding it fails with `:bad_checksum`, so ask for another part. Any part 0 fixes the
+size, and nothing that was heard before it is lost.
 
 ## Limits
-- The caller supplies a report's rate and exactly its bits, or exactly its whole bytes. Nothing
-  that's sent says which rate it is, or where a report starts and ends.
-- Asking the probe for a part, and knowing which report and part was heard, are the caller's job. A
-  gathering accepts any part of the right length, even another report's.
-- A gathering's padding is whatever lies past a part's bits for the size that the gathering settles
-  on. So if it has a padded part of one report, and a longer report's part then fixes the size, some
-  of what was sent as padding counts as bits, and can change the answer. At `:three_quarters`, part
-  1 of "ic" is 18 bits padded to 24, and 21 of them count once part 0 of "ice" is added.
-- A part that's cut short, or runs long, can have the right length for another size of report. The
-  lengths can't say which part is right, so the earlier one wins, and shuts out the right ones. At
-  `:three_quarters`, the padded part 0 of 64 bytes is taken for 63 if it loses its last byte. That
-  fails its checksum, and the whole part is then refused as `:wrong_length`. **To recover,** when a
-  gathering gives no report and refuses a part as `:wrong_length`, call `reset(rate)` and add that
-  part again, followed by any others that you kept or ask for again. If the refused part may be the
-  bad one, start a second gathering with it instead, offer later parts to both, and take the report
-  from whichever gives one.
-- Bits aren't interleaved, so a brief dropout or a deep fade can lose a report. Ten unheard bits in
-  a row lose 84% of reports at `:seven_eighths`, and sixteen lose 62% at `:one_half`.
-- Tied paths aren't tried against the checksum, since each try is another chance for a wrong report.
-- A barely heard frame is judged by its checksum like any other, and only complete silence is always
-  refused.
-- A damaged frame passes its checksum about once in 2^32 times, whatever the report holds. It never
-  does if an odd number of its bits are wrong, and does once in 2^31 times if an even number are.
-  Unlike a CRC, the checksum is no surer of a short burst than of a long one.
+- **A wrong report is rare, but possible.** Damage passes the checksum about once in 2^32 decodings,
+  whatever the report holds. It never does if an odd number of bits are still wrong after
+  correction, and does once in 2^31 if an even number are. Each decoding is another chance, so the
+  decoder tries only one of several equally good answers. The checksum is no surer of a short burst
+  of errors than of a long one, and is no defence against forgery.
+- Complete silence is always refused, but a barely heard report is judged by its checksum.
+- Nothing that's sent says its rate, where it starts and ends, or which report and part it is. You
+  have to supply those, and to ask the probe for parts. A gathering accepts any part of the right
+  length, even another report's.
+- Bits are sent in order, so even a brief loss of signal can lose a report. Ten unheard bits in a
+  row lose 84% of reports at `:seven_eighths`, and sixteen lose 62% at `:one_half`.
+- A part that's cut short, or runs long, can have the right length for another size of report. It
+  then shuts out the right parts. **To recover,** when a gathering gives no report and refuses a
+  part as `:wrong_length`, call `reset(rate)` and add that part again, followed by any others. If
+  the refused part may be the bad one, start a second gathering with it, and offer later parts to
+  both.
+- A gathering's padding is whatever lies past a part's bits for the size that it settles on. So if a
+  longer report's part fixes the size, some of an earlier part's padding counts, and can change the
+  answer.
+- A decoder normally uses a copy of the report and about 20 KB, and reserves up to 34 MB more. At
+  worst it holds 65 bytes for each byte of the longest report and its checksum. A gathering holds
+  48, and at most 1 KB more. Both keep their room, so reuse them.
 
-## The code
-A frame is the report and then its checksum, which is a 32-bit number, lowest byte first.
+## Exactly what's sent
+A **frame** is the report and then its checksum, which is a 32-bit number, lowest byte first.
 - The checksum's low 31 bits are the low 31 bits of the report's XXH64 hash (the standard 64-bit
   xxHash), with a seed of 22.
 - Its highest bit is whichever gives the whole frame an odd number of ones.
 
-The encoder takes the frame's bytes, each highest bit first, and then six zero bits. The code has
-constraint length 7 and the polynomials 171 (x) and 133 (y) in octal. So if b0 is a step's bit, and
-b1 to b6 are the ones before it, latest first, with zeros before the frame starts:
+The encoder takes the frame's bits, each byte's highest first, and then six zeros. Each bit is one
+**step**, which makes two bits of the full code, x and then y. If b0 is the step's bit, and b1 to b6
+are the ones before it, latest first, with zeros before the frame starts:
 
     x = b0 ^ b1 ^ b2 ^ b3 ^ b6
     y = b0 ^ b2 ^ b3 ^ b5 ^ b6
 
-A step's x is sent before its y. The rate's puncturing pattern, which is DVB-S's, says which of them
-are sent. It has a digit for each step, starts from the left at the first step, and repeats.
+That's the standard convolutional code of constraint length 7, with the polynomials 171 and 133 in
+octal. Leaving out some of its bits is called **puncturing**, and these are the DVB-S standard's
+patterns for it. A pattern has a digit for each step, and a 1 means that the bit is sent. It starts
+from the left, and repeats after `rate.period` steps. That number's type is `Period`, an Int from 1
+to 7.
 
-| Rate | x sent | y sent | Es/N0 that loses about 0.1% of 64-byte reports |
-|-|-|-|-|
-| `:one_half` | 1 | 1 | 1.25 dB |
-| `:two_thirds` | 10 | 11 | 2.9 dB |
-| `:three_quarters` | 101 | 110 | 3.9 dB |
-| `:five_sixths` | 10101 | 11010 | 5 dB |
-| `:seven_eighths` | 1000101 | 1111010 | 5.6 dB |
+| Rate | Period | x sent | y sent | Weakest link that `rate_for` gives it, up to 64 bytes |
+|-|-|-|-|-|
+| `:one_half` | 1 | 1 | 1 | Any, though it needs about 1.25 dB |
+| `:two_thirds` | 2 | 10 | 11 | 3 dB |
+| `:three_quarters` | 3 | 101 | 110 | 4 dB |
+| `:five_sixths` | 5 | 10101 | 11010 | 5 dB |
+| `:seven_eighths` | 7 | 1000101 | 1111010 | 6 dB |
+
+A longer report needs ln(size / 64) / ln(20) dB more, which is 1 dB at 1,280 bytes. If your link may
+fade, pass `rate_for` the weakest ratio that you expect. A ratio of NaN gets `:one_half`.
 
 Here's the report "ice", in hex. The sent bits are packed highest first, and padded with zeros.
 
@@ -208,150 +192,50 @@ Here's the report "ice", in hex. The sent bits are packed highest first, and pad
 | The 124 bits sent at `:one_half` | `35 da 55 4b b8 be 61 54 e8 5b 2a e1 23 c4 e1 b0` |
 | The 83 bits sent at `:three_quarters` | `26 86 5d 9f 46 58 7d 98 0e 58 a0` |
 
-`rate_for` rounds the rates' Es/N0 up, to thresholds of 3, 4, 5 and 6 dB for `:two_thirds` to
-`:seven_eighths`. Losses grow with a report's size, so it adds a margin. That's 0 up to 64 bytes,
-and then ln(size / 64) / ln(20), a decibel for each factor of 20: 1 dB at 1,280 bytes, and 2 dB at
-25,600. The answer is the highest rate whose threshold, plus the margin, the link reaches. So at 6
-dB, 64 bytes get `:seven_eighths` and 500,000 get `:two_thirds`. Past 64 bytes, a link within 10^-9
-dB of an edge may get either rate. A link that reaches none, or whose ratio is NaN, gets
-`:one_half`, which may still lose the report. The rule is for a steady link, so if yours may fade,
-pass the weakest ratio that you expect.
+## What's proved, and what's only tested
+The compiler proves these for every input. [DETAILS.md](DETAILS.md) has the full list, with each
+proof's conditions.
+- Without noise, every report comes back exactly, at every rate. It also does from any of its parts,
+  up to 1,000, that include part 0.
+- The package sends the same bits, and finds the same report, as a plain model that works with exact
+  integers. No other report of that size fits what was heard better than the one that's returned.
+- Silence is always refused. A frame always fails its checksum if just one bit is still wrong after
+  correction, or if it's all zeros or all ones.
+- A decoder's answer never depends on what it decoded before, or on what was heard of the padding.
+- A gathering's answer never depends on the order of its parts, or on what was heard of its padding.
+  A refused part changes nothing.
+- The decoder's one-byte scores never overflow. `encode`, the three ways to decode and the two ways
+  to add a part always return, and never panic, as long as memory lasts.
+- A weaker link never gets a higher rate.
 
-The decoder keeps 64 one-byte metrics in a vector, and renormalises them when one nears the top. It
-stores one bit per state per step, and traces back as far as the paths to all 64 states agree. So it
-normally uses about 20 KB and a copy of the frame. Where the paths don't agree, it takes 64 more
-bytes for each byte of the frame. It reserves that room for up to half a megabyte of frame, which is
-34 MB, and asks for more only when it needs it. At any size, it keeps the room that it has grown, so
-decoding the same reception again allocates nothing, whether or not its paths meet. A frame that
-arrives without a single error is read directly, since the search could give no other answer.
+These are only tested:
+- The model is the standard code, and it corrects as many errors as the standard says.
+- The checksum, which every decoding checks, catches other damage. No test is long enough to measure
+  one chance in 2^32, so that figure rests on XXH64 mixing well.
+- A stuck receiver, which hears every bit the same, is refused for reports of up to 3 GB.
+- The rates that `rate_for` picks get reports through, and so does topping up. That a longer report
+  never gets a higher rate is proved from a fact about logarithms, and that fact is tested.
+- Memory stays within the limits above, and four million bits are decoded in under three seconds.
+- `confidence` and the simulated link follow their formulas. The link's numbers are plausible, but
+  aren't fitted to a real glacier.
 
-## Speed
-The replay encodes, sends and decodes 400,000 short reports and ten logs of 500,000 bytes. On one
-3 GHz core with AVX-512 it takes about 1 s, and 1.7 times as long with AVX2 alone. It peaks at 11 MB,
-of which 8 MB are one log's confidences.
-
-| For a 50-byte report | Time |
+## Working on the package
+| Where | What's there |
 |-|-|
-| Encode it | under 0.1 µs |
-| Send it over the ice | about 0.9 µs |
-| Decode it, if it has no errors | under 0.1 µs |
-| Decode it by the search | about 1 µs |
-| Encode its part 1 or 2, at `:seven_eighths` | about 1.6 µs |
-| Add one of those parts, or part 0, to a gathering | under 1 µs |
+| glacier.stet, ice.stet | These are the two modules that callers import. The second is tested in ice.tests. |
+| codec/, link/ | These hold the code behind each. A file x.tests tests the x.stet beside it. |
+| proved.stet | It has the promises about decoding. Other claims are on the functions that they're about. |
+| codec/model.stet | It's the plain model that the claims use. The tests' models are the two plain.tests files. |
+| codec/proofs/, link/proofs/ | These hold the lemmas. The prover saves its long searches in proofs/. |
+| test/ | It has the tests of glacier.stet, in a file for each subject, their helpers, and scripts that try large inputs and run these examples. |
+| test_programs/ | It has the programs that the scripts build. |
+| slow/ | It has scripts that take minutes or gigabytes, and are only run by hand. |
+| examples/ | It has five programs to read and run. |
+| NOTES.md | It lists the rules that a change must keep. |
 
-A channel's noise is what `random.new(seed)` gives from `normal()`. It's made 2,048 draws at a time,
-so a channel takes 10 KB and a few microseconds to start. Keep one for each link. The channel
-estimates in vectors, and works a confidence out exactly only when the estimate is too close to
-call. That relies on how Stet's `random` makes its numbers, and the tests in link/ fail if that
-changes.
+Run these from the package's top folder. A change has to pass the first two.
 
-## What's proved, checked and tested
-"The model" is a plain encoder and decoder, in codec/model.stet. It works a bit at a time with exact
-integers, and calls none of the package's code. The claims on decoding are in proved.stet, and the
-lemmas are in codec/proofs/ and link/proofs/.
-
-**Proved of encoding and decoding**
-- Without noise, every report comes back exactly, at every rate and however faintly each bit is
-  heard.
-- `encode` and `encode_part` give the model's bits, and just as many as `bit_count` and
-  `part_bit_count` say. `report_size` undoes `bit_count`.
-- `decode` returns a report just when the model finds that report and its right checksum, even in a
-  tie. The one exception is silence, in which every confidence is 0. That's always refused.
-- No other report of the same size fits what was heard better than the one that's returned, though
-  one may fit as well. A contradicted bit costs the receiver's confidence in it, and one that wasn't
-  sent costs nothing.
-- `decode` says `:wrong_length` just when no report takes that many bits.
-- `decode_padded` says `:wrong_length` just when no report has that length once it's padded.
-  Otherwise it gives the report or refusal that `decode` gives with the padding cut off, whatever
-  was heard of the padding.
-- A frame with one bit changed always fails its checksum, and so does a frame of all zeros or all
-  ones, at every size.
-- Nothing that a decoder did before changes its answer.
-- The decoder's one-byte metrics never overflow, however long or noisy the report.
-- `encode`, `decode` and `decode_padded` always return, and never panic, as long as memory lasts.
-- The search's inner loops never allocate, and it keeps at most 64 bytes of choices for each byte of
-  the longest frame so far. The rest of a decoder's use of memory is only tested.
-
-**Proved of gatherings**
-- Without noise, any of a report's parts that include part 0 give it back, up to 1,000 of them, at
-  every rate and however faintly each bit is heard.
-- Part 0 alone gives just the report or refusal that `decode` gives for it.
-- A gathering refuses a part as too many just when it has 1,000. Otherwise it accepts a part just
-  when some size of report fits its length and those of the parts before it. A refused part changes
-  nothing.
-- Its size is fixed just when only one size fits. That's so after any exact part, any part 0, and
-  any part at `:one_half`.
-- While the size is open, it gives no report. Its count of bits is that of the smallest size that
-  fits, so it may be too low.
-- Once the size is fixed, it has the exact counts and sums of the parts accepted since it was
-  emptied, and they never overflow. Its size, counts and answer are what they would be with all the
-  padding cut off.
-- `decode_gathering` then answers as `decode` does at `:one_half`, for those sums limited to -15
-  through 15. It says `:wrong_length` just when the gathering is empty.
-- What's heard of the padding never changes the size, counts or answer. Padding here is what lies
-  past a part's bits for the gathering's size, or while that's open, for any size that fits. It may
-  be less than was sent as padding (see Limits).
-- Gatherings at one rate that accepted the same parts, in any order, give the same answer. Decoding
-  only reads a gathering, so it can't change a later answer.
-- `add`, `add_padded` and `decode_gathering` always return, and never panic, as long as memory
-  lasts.
-
-**Proved of `rate_for` and the ice**
-- A weaker link never gets a higher rate. Nor does a longer report, *if* its margin is no smaller,
-  and both margins are from 0 to 12 dB.
-- In `ice`, every loop ends, and nothing panics but the checks that are listed below.
-- When a channel trusts its quick estimate of a confidence, that's the exact confidence, *if* it was
-  made from good estimates of the signal and the noise. The signal's amplitude must be at most
-  10^20, and its estimate right to a part in 10^7 (or to 10^-9) and not negative. The noise must be
-  at most 14 either way, and its estimate right to 10^-6.
-
-**Where the proofs stop.** These are only tested:
-- That the model is the standard code. The package agrees with a second plain encoder and decoder
-  (codec/plain.tests), the rates have their published free distances, and errors within those
-  distances are corrected.
-- That the checksum catches other damage, so that a report returned through noise is the one that
-  was sent. The proofs would hold for a poor hash too. Pure noise is refused, and
-  test/checked_records.sh tries every dropout, and every place to change to another report, on
-  reports whose records have checksums of their own. No test is long enough to measure one chance in
-  2^32, so that figure rests on XXH64 mixing well.
-- That a stuck receiver is refused. It's decoded for reports of under 40 bytes, and of 64. Above
-  `:one_half`, one that hears only 1s doesn't give a frame of all ones, so test/stuck_receiver.sh
-  tries its frames at every size up to 50 MB. slow/stuck_receiver.sh goes on to 3 GB, and isn't in
-  the gate.
-- That a decoder only allocates for a longer report than any before, up to half a megabyte. It
-  reserves the room that the choices grow into, and is tested on frames whose paths meet and on ones
-  whose paths don't.
-- That a decoder never allocates for a reception that it has decoded before. That's tested on
-  receptions that are read directly, searched or refused, and on ones whose paths don't meet, both
-  under and over half a megabyte, with others decoded in between.
-- That a gathering's memory doesn't grow with its parts, and that once it's emptied, gathering and
-  decoding the same parts again allocates nothing. That's tested on reports of up to 500,000 bytes,
-  and with padded parts on reports of about 100.
-- That a reused gathering holds 48 bytes for each byte of its longest frame, and a decoder at most
-  65. That's tested on random runs of short reports, and on a few long ones.
-- That topping up gets a noisy report through. test/long_top_up.sh sends 500,000 bytes at each rate,
-  on a link of -1 dB.
-- How much memory a decoder asks for. slow/huge_report.sh decodes a report of 400 MB, and isn't in
-  the gate.
-- That a frame without errors is read without a search, and that the last sent byte is padded with
-  zeros.
-- The conditions of the ice's proof. The amplitude's bounds are tested on random sites, over the
-  whole range of floats (link/fading.tests). The noise's error is compared with Stet's
-  generator on 42 million draws by test/many_draws.sh, and on all 2^32 that the estimate can tell
-  apart by slow/every_draw.sh, which takes two minutes and isn't in the gate. The worst is 6 in
-  10^7. Its size is tested on draws that go furthest into the tail (link/noise.tests).
-- That `transmit` puts those parts together rightly. A channel gives the same confidences as a plain
-  one that works out every sample (link/plain.tests), and the replay gives the same answers with and
-  without AVX-512.
-- That `rate_for` follows its rule, and that the rule gets reports through. test/long_logs.sh sends
-  reports of up to a megabyte, on the weakest link that each rate above `:one_half` is chosen for.
-- That the margin stays in that range and never falls as a report grows, since the prover can't
-  follow `ln`. It's tried at every size up to a megabyte, and at random ones up to the largest.
-- The ice model, `confidence`, and the speed on four million bits.
-
-**Checked at run time**
-- Every call of `decode` checks the checksum. Random damage passes about once in 2^32 times, and a
-  checksum is no defence against forgery.
-- `stet add` reports four calls of `panic`, all in the ice's noise. One is in a table that's made
-  when the program is built. The others check that the generator's state isn't all zeros, and that a
-  batch of 2,048 draws isn't used up without giving a sample.
+    stet prove --thorough
+    stet test --thorough --scripts
+    sh slow/huge_report.sh
+    stet build examples/season.stet -o tmp/season && tmp/season

@@ -26,7 +26,7 @@ import ./codec/viterbi
 // :seven_eighths. A higher rate saves battery, and needs a better link.
 pub type Rate = rates.Rate
 
-// The number of steps after which a rate's puncturing pattern repeats.
+// The type of `rate.period`: the number of steps after which a rate's puncturing pattern repeats.
 pub type Period = rates.Period
 
 // Bits to transmit. It has `size`, `is_one(index)`, and the bits packed in `bytes`, highest first.
@@ -120,9 +120,10 @@ pub fn encode_part(rate: Rate, report: [u8], number: PartNumber) -> Bits {
 }
 
 // What a receiver has heard of one report's parts. Start with `Gathering.new(rate)`, and call
-// `add(number, received)` or `add_padded` for each part, in any order. It has the report's `size`,
-// once that's fixed, and the `part_count` and `bit_count` that it has accepted. Keep one, and call
-// `reset(rate)` for each report, and it only allocates when a report is longer than any before.
+// `add(number, received)` or `add_padded` for each part, in any order. It has its `rate`, the
+// report's `size` once that's fixed, the `part_count` and `bit_count` that it has accepted, and the
+// `confidences` that they add up to. Keep one, and call `reset(rate)` for each report, and it only
+// allocates when a report is longer than any before.
 pub type Gathering = gatherings.Gathering
 
 // A part's number and what was heard of it. It's only for claims, which can read the parts that a

@@ -26,3 +26,17 @@ fn main() {
 }
 END
 stet prove --thorough
+
+# Each example in the documentation runs as shown, and prints the block that follows it.
+awk -v folder="$folder" '
+  /^```stet$/ { file = folder "/example_" (++count) ".stet"; next }
+  /^```text$/ { file = folder "/example_" count ".txt"; next }
+  /^```$/ { file = ""; next }
+  file { print > file }
+' "$package/README.md" "$package/DETAILS.md"
+
+for example in "$folder"/example_*.stet; do
+  cp "$example" src/main.stet
+  stet run src/main.stet > "$folder/printed"
+  diff "${example%.stet}.txt" "$folder/printed"
+done
